@@ -1,0 +1,75 @@
+// What lies over what. The setter's deductions and the player's table are both kept as an Order,
+// so neither can ever go round in a circle.
+import ./lily { Lily, Pair, Petal, petal_count }
+
+// Each petal has a set of those under it, with one bit for each.
+pub type Order { under: [u16; petal_count] }
+  claim every a in 0..petal_count { not is_in(a, @under[a]) }
+  claim every a in 0..petal_count {
+    every b in 0..petal_count {
+      every c in 0..petal_count {
+        if is_in(b, @under[a]) and is_in(c, @under[b]) { is_in(c, @under[a]) }
+      }
+    }
+  }
+
+fn bit(petal: Petal) -> u16 { u16(1) << petal }
+
+fn is_in(petal: Petal, set: u16) -> Bool { (set & bit(petal)) != 0 }
+
+pub fn Order.new() -> Order {
+  claim every pair: Pair { not result.has(pair) }
+
+  Order { under: [0; petal_count] }
+}
+
+pub fn Order.is_over(self, upper: Petal, lower: Petal) -> Bool { is_in(lower, @under[upper]) }
+
+pub fn Order.has(self, pair: Pair) -> Bool { @is_over(pair.upper, pair.lower) }
+
+pub fn Order.settles(self, pair: Pair) -> Bool { @has(pair) or @has(pair.flipped()) }
+
+// The overlapping pairs that aren't settled either way.
+pub fn Order.open_pairs(self, lily: Lily) -> List<Pair> {
+  lily.pairs().filter(pair => not @settles(pair))
+}
+
+pub spec fn Order.includes(self, other: Order) -> Bool {
+  every a: Petal {
+    every b: Petal {
+      if other.is_over(a, b) { @is_over(a, b) }
+    }
+  }
+}
+
+// Adds a pair and all that follows from it. Returns false, and adds nothing, if that would close a
+// circle.
+pub fn Order.add(edit self, pair: Pair) -> Bool {
+  claim result == (pair.upper != pair.lower and not (old self).has(pair.flipped()))
+  claim if result { @has(pair) and @includes(old self) } else { self == old self }
+
+  // Nothing is added that doesn't have to be.
+  claim every other: Order {
+    if other.includes(old self) and other.has(pair) { other.includes(self) }
+  }
+
+  if pair.upper == pair.lower or @has(pair.flipped()) { return false }
+  gained = bit(pair.lower) | @under[pair.lower]
+  var under = copy @under
+  for petal in 0..petal_count {
+    if petal == pair.upper or @is_over(petal, pair.upper) { under[petal] |= gained }
+  }
+
+  @under = under
+  true
+}
+
+// Going from a petal to one under it, however many times, never leads back to the first.
+pub proof fn has_no_circle(order: Order, chain: [Petal]) {
+  require chain.size >= 2
+  require every i in 1..chain.size { order.is_over(chain[i - 1], chain[i]) }
+  claim chain[0] != chain[chain.size - 1]
+  claim order.is_over(chain[0], chain[chain.size - 1])
+
+  if chain.size > 2 { has_no_circle(order, chain[..chain.size - 1]) }
+}
