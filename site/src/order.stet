@@ -1,6 +1,7 @@
 // What lies over what. The setter's deductions and the player's table are both kept as an Order,
 // so neither can ever go round in a circle.
 import ./lily { Lily, Pair, Petal, petal_count }
+import ./stacking { Stacking }
 
 // Each petal has a set of those under it, with one bit for each.
 pub type Order { under: [u16; petal_count] }
@@ -42,6 +43,14 @@ pub spec fn Order.includes(self, other: Order) -> Bool {
   }
 }
 
+pub spec fn Order.is_true_of(self, stacking: Stacking) -> Bool {
+  every a: Petal {
+    every b: Petal {
+      if @is_over(a, b) { stacking.is_over(a, b) }
+    }
+  }
+}
+
 // Adds a pair and all that follows from it. Returns false, and adds nothing, if that would close a
 // circle.
 pub fn Order.add(edit self, pair: Pair) -> Bool {
@@ -51,6 +60,10 @@ pub fn Order.add(edit self, pair: Pair) -> Bool {
   // Nothing is added that doesn't have to be.
   claim every other: Order {
     if other.includes(old self) and other.has(pair) { other.includes(self) }
+  }
+
+  claim every stacking: Stacking {
+    if (old self).is_true_of(stacking) and stacking.has(pair) { @is_true_of(stacking) }
   }
 
   if pair.upper == pair.lower or @has(pair.flipped()) { return false }

@@ -1,0 +1,113 @@
+// Solves a lily as a person would: look at one pinhole, cross out the stacks that break its facts
+// or what's already known, and note each pair that all the rest agree on. It never guesses.
+import ./facts { Pinhole }
+import ./lily { Lily, Pair, Petal }
+import ./order { Order }
+import ./stacking { Stacking }
+
+// The stacks that one pinhole's facts allow, each from the top down.
+pub data Reading { stacks: List<List<Petal>> }
+
+pub spec fn runs_down(stack: [Petal], stacking: Stacking) -> Bool {
+  every j in 0..stack.size {
+    every i in 0..j { stacking.is_over(stack[i], stack[j]) }
+  }
+}
+
+pub spec fn Reading.is_true_of(self, stacking: Stacking) -> Bool {
+  any stack in @stacks { runs_down(stack, stacking) }
+}
+
+pub fn Reading.new(lily: Lily, pinhole: Pinhole) -> Reading {
+  claim every stacking: Stacking {
+    if pinhole.is_true_of(lily, stacking) { result.is_true_of(stacking) }
+  }
+
+  stacks = arrangements(lily.petals_at(pinhole.spot))
+  Reading { stacks: stacks.filter(stack => pinhole.allows(lily, stack)) }
+}
+
+fn arrangements(petals: [Petal]) -> List<List<Petal>> {
+  claim every stack: List<Petal> {
+    if is_permutation(stack, petals) { result.has(stack) }
+  }
+
+  if petals.is_empty() { return [[]] }
+  var found = List<List<Petal>>()
+  for at, top in petals {
+    invariant every stack: List<Petal> {
+      if is_permutation(stack, petals) and petals[..at].has(stack[0]) { found.has(stack) }
+    }
+
+    topped = arrangements(petals[..at] + petals[at + 1..]).map(rest => [top] + rest)
+    prove every stack: List<Petal> {
+      if is_permutation(stack, petals) and stack[0] == top { topped.has(stack) }
+    } by {
+      without_top(stack, petals, at)
+    }
+
+    found.append(topped)
+  }
+
+  found
+}
+
+proof fn without_top(stack: [Petal], petals: [Petal], at: Size) {
+  require at < petals.size and is_permutation(stack, petals) and stack[0] == petals[at]
+  claim is_permutation(stack[1..], petals[..at] + petals[at + 1..])
+  claim stack == [petals[at]] + stack[1..]
+}
+
+// The stacks that are still possible, given what's known from elsewhere.
+pub fn Reading.survivors(self, known: Order) -> List<List<Petal>> {
+  @stacks.filter(stack => not contradicts(stack, known))
+}
+
+fn contradicts(stack: [Petal], known: Order) -> Bool {
+  for j in 0..stack.size {
+    for i in 0..j {
+      if known.is_over(stack[j], stack[i]) { return true }
+    }
+  }
+
+  false
+}
+
+fn has_pair(stack: [Petal], pair: Pair) -> Bool {
+  upper_at = stack.find(pair.upper) else return false
+  lower_at = stack.find(pair.lower) else return false
+  upper_at < lower_at
+}
+
+// The pairs that this pinhole settles, and that weren't known.
+pub fn Reading.findings(self, known: Order) -> List<Pair> {
+  claim every pair in result { not known.has(pair) }
+  claim every stacking: Stacking {
+    if @is_true_of(stacking) and known.is_true_of(stacking) {
+      every pair in result { stacking.has(pair) }
+    }
+  }
+
+  stacks = @survivors(known)
+  first = stacks.first() else return []
+  pairs = first.flat_map(upper => first.map(lower => Pair { upper, lower }))
+  pairs.filter(pair => not known.has(pair) and stacks.all(stack => has_pair(stack, pair)))
+}
+
+// All that the pinholes show. One may have more to say after another has been read, so this goes
+// round until none does.
+pub fn deduce(readings: [Reading]) -> Order {
+  claim every stacking: Stacking {
+    if every reading in readings { reading.is_true_of(stacking) } { result.is_true_of(stacking) }
+  }
+
+  var known = Order()
+  loop {
+    before = copy known
+    for reading in readings {
+      for pair in reading.findings(known) { _ = known.add(pair) }
+    }
+
+    if known == before { return known }
+  }
+}
