@@ -1,5 +1,5 @@
 // Solves a lily as a person would: look at one pinhole, cross out the stacks that break its facts
-// or what's already known, and note each pair that all the rest agree on. It never guesses.
+// or what's already known, and note each pair that all the rest agree on.
 import ./facts { Pinhole }
 import ./lily { Lily, Pair, Petal }
 import ./order { Order }
@@ -110,4 +110,19 @@ pub fn deduce(readings: [Reading]) -> Order {
 
     if known == before { return known }
   }
+}
+
+// Searches by trial and error for a stacking that has the known pairs and fits all the readings.
+pub fn find_stacking(readings: [Reading], known: Order) -> Stacking? {
+  first = readings.first() else return known.example()
+  for stack in first.survivors(known) {
+    var supposed = copy known
+    for at in 1..stack.size {
+      _ = supposed.add(Pair { upper: stack[at - 1], lower: stack[at] })
+    }
+
+    if find_stacking(readings[1..], supposed) is some(found) { return found }
+  }
+
+  none
 }

@@ -58,12 +58,14 @@ pub fn Lily.overlaps(self, a: Petal, b: Petal) -> Bool {
 
 // Each two petals that overlap, once, with the earlier letter as `upper`.
 pub fn Lily.pairs(self) -> List<Pair> {
-  var found = List<Pair>()
-  for upper in 0..petal_count {
-    for lower in upper + 1..petal_count {
-      if @overlaps(upper, lower) { found.push(Pair { upper, lower }) }
-    }
+  claim every pair: Pair {
+    result.has(pair) == (pair.upper < pair.lower and @overlaps(pair.upper, pair.lower))
   }
 
-  found
+  all = petals.flat_map(upper => petals.map(lower => Pair { upper, lower }))
+  prove every pair: Pair {
+    petals[pair.upper] == pair.upper and petals[pair.lower] == pair.lower and all.has(pair)
+  }
+
+  all.filter(pair => pair.upper < pair.lower and @overlaps(pair.upper, pair.lower))
 }

@@ -1,6 +1,6 @@
 // What lies over what. The setter's deductions and the player's table are both kept as an Order,
 // so neither can ever go round in a circle.
-import ./lily { Lily, Pair, Petal, petal_count }
+import ./lily { Lily, Pair, Petal, petal_count, petals }
 import ./stacking { Stacking }
 
 // Each petal has a set of those under it, with one bit for each.
@@ -32,6 +32,11 @@ pub fn Order.settles(self, pair: Pair) -> Bool { @has(pair) or @has(pair.flipped
 
 // The overlapping pairs that aren't settled either way.
 pub fn Order.open_pairs(self, lily: Lily) -> List<Pair> {
+  claim every pair in result { lily.overlaps(pair.upper, pair.lower) and not @settles(pair) }
+  claim every pair: Pair {
+    if result.is_empty() and lily.overlaps(pair.upper, pair.lower) { @settles(pair) }
+  }
+
   lily.pairs().filter(pair => not @settles(pair))
 }
 
@@ -85,4 +90,14 @@ pub proof fn has_no_circle(order: Order, chain: [Petal]) {
   claim order.is_over(chain[0], chain[chain.size - 1])
 
   if chain.size > 2 { has_no_circle(order, chain[..chain.size - 1]) }
+}
+
+// One of the stackings that have all of this order's pairs.
+pub fn Order.example(self) -> Stacking {
+  var depths = [u8(0); petal_count]
+  for petal in 0..petal_count {
+    depths[petal] = u8(petals.count(other => @is_over(other, petal)))
+  }
+
+  Stacking { depths }
 }
