@@ -16,3 +16,6 @@ pub fn even_lily(reach: Reach) -> Lily {
   for petal in 0..12 { colors[petal] = Color.all[petal % 3] }
   Lily { colors, reaches: [reach; 12] }
 }
+
+// "AB CD" is A over B, and C over D.
+pub fn pairs(words: Str) -> List<Pair> { words.words().list().map(word => pair(word)) }

@@ -1,0 +1,81 @@
+// The player's table. They ink some pairs, and whatever follows from those is penciled in for them.
+import ./lily { Pair, Petal }
+import ./order { Order }
+import ./stacking { Stacking }
+
+pub type Sheet { pub readonly marks: List<Pair>, pub readonly order: Order }
+  claim every mark in @marks { @order.has(mark) }
+  // If the ink is right, so is the pencil.
+  claim every stacking: Stacking {
+    if @marks.all(mark => stacking.has(mark)) { @order.is_true_of(stacking) }
+  }
+
+// Each petal would lie over the next, and the last is the first again.
+pub data Circle { petals: List<Petal> }
+
+// Leaves out any mark that would close a circle, since saved marks can't be trusted.
+pub fn Sheet.of(marks: [Pair]) -> Sheet {
+  claim every order: Order {
+    if marks.all(mark => order.has(mark)) { result.marks == marks }
+  }
+
+  var kept = List<Pair>(), known = Order()
+  for at, mark in marks {
+    invariant every order: Order {
+      if marks.all(it => order.has(it)) { order.includes(known) and kept == marks[..at] }
+    }
+
+    if known.add(mark) { kept.push(mark) }
+  }
+
+  Sheet { marks: kept, order: known }
+}
+
+pub fn Sheet.without(self, pair: Pair) -> Sheet {
+  claim result.marks == @marks.filter(mark => mark != pair)
+
+  Sheet.of(@marks.filter(mark => mark != pair))
+}
+
+// Inks a pair, in place of its opposite if that was inked.
+pub fn Sheet.inked(self, pair: Pair) -> Sheet fails Circle {
+  spec others = @marks.filter(mark => mark != pair.flipped())
+  claim if succeeds { result.marks == others + [pair] }
+
+  // A mark is never refused if some way of folding the lily has it along with the others.
+  claim every stacking: Stacking {
+    if stacking.has(pair) and others.all(mark => stacking.has(mark)) { succeeds }
+  }
+
+  rest = @without(pair.flipped())
+  var order = copy rest.order
+  if not order.add(pair) {
+    fail Circle { petals: [pair.upper] + rest.chain(pair.flipped()) }
+  }
+
+  Sheet { marks: rest.marks + [pair], order }
+}
+
+// The shortest run of inked marks that leads down from one petal to the other, or [] if none does.
+pub fn Sheet.chain(self, pair: Pair) -> List<Petal> {
+  var paths: List<List<Petal>> = [[pair.upper]]
+  var reached = Set<Petal>()
+  while not paths.is_empty() {
+    path = paths.remove(0)
+    if path.last() == pair.lower { return path }
+    for mark in @marks {
+      if path.last() == mark.upper and reached.add(mark.lower) { paths.push(path + [mark.lower]) }
+    }
+  }
+
+  []
+}
+
+// For each layer of a stack, from the top down, the petals that this table still allows there.
+pub fn Sheet.layers(self, stack: [Petal]) -> List<List<Petal>> {
+  List.filled_by(stack.size, at => stack.filter(petal => {
+    above = stack.count(other => @order.is_over(other, petal))
+    below = stack.count(other => @order.is_over(petal, other))
+    above <= at < stack.size - below
+  }))
+}
