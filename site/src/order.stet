@@ -41,16 +41,16 @@ pub fn Order.open_pairs(self, lily: Lily) -> List<Pair> {
 }
 
 pub spec fn Order.includes(self, other: Order) -> Bool {
-  every a: Petal {
-    every b: Petal {
+  every a in 0..petal_count {
+    every b in 0..petal_count {
       if other.is_over(a, b) { @is_over(a, b) }
     }
   }
 }
 
 pub spec fn Order.is_true_of(self, stacking: Stacking) -> Bool {
-  every a: Petal {
-    every b: Petal {
+  every a in 0..petal_count {
+    every b in 0..petal_count {
       if @is_over(a, b) { stacking.is_over(a, b) }
     }
   }

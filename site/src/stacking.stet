@@ -11,6 +11,22 @@ pub fn Stacking.is_over(self, upper: Petal, lower: Petal) -> Bool { @rank(upper)
 
 pub fn Stacking.has(self, pair: Pair) -> Bool { @is_over(pair.upper, pair.lower) }
 
+// Each two petals that overlap, the way up that they lie.
+pub fn Stacking.pairs(self, lily: Lily) -> List<Pair> {
+  claim every pair: Pair {
+    result.has(pair) == (lily.overlaps(pair.upper, pair.lower) and @has(pair))
+  }
+
+  overlapping = lily.pairs()
+  prove every pair: Pair {
+    if lily.overlaps(pair.upper, pair.lower) {
+      overlapping.has(pair) or overlapping.has(pair.flipped())
+    }
+  }
+
+  overlapping.map(pair => if @has(pair) { pair } else { pair.flipped() })
+}
+
 // The petals that a pin would go through at this spot, from the top down.
 pub fn Stacking.stack_at(self, lily: Lily, spot: Spot) -> List<Petal> {
   claim is_permutation(result, lily.petals_at(spot))
