@@ -1,7 +1,10 @@
+import widgets/tooltips
+
 import ./pond { Pond }
+import ./worksheet { Worksheet }
 
 view Page() {
-  <main>
+  <main class="light">
     <header class="masthead">
       <hgroup>
         <h1>"Which Petal Opens First"</h1>
@@ -9,5 +12,7 @@ view Page() {
       </hgroup>
     </header>
     <section class="lily-column" aria-label="The lily"><Pond/></section>
+    <Worksheet/>
+    <tooltips.Tooltips/>
   </main>
 }

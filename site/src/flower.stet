@@ -51,6 +51,7 @@ view Markings() {
     for at, pinhole in game.puzzle.pinholes key at {
       <g
         class="pin"
+        role="presentation"
         class.chosen={at == attention.pinhole_index}
         transform="translate({center(pinhole.spot.column)} {center(pinhole.spot.row)})"
         on.click={attention.choose(at)}
@@ -67,6 +68,7 @@ view Label(petal: Petal) {
   <Hinge petal={petal}>
     <g
       class="label paper-{game.lily.colors[petal].name}"
+      role="presentation"
       class.lit={attention.lit.has(petal)}
       on.pointerenter={attention.point_at([petal])}
       on.pointerleave={attention.point_at([])}

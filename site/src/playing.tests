@@ -1,0 +1,9 @@
+// Steps and questions that the page tests share.
+import test_tabs { BrowserTab, css }
+
+// "AB CD" presses "A over B" and "C over D".
+pub fn mark(tab: BrowserTab, words: Str) {
+  for word in words.words() { tab.click("{word[0..1]} over {word[1..2]}") }
+}
+
+pub fn text_of(tab: BrowserTab, selector: Str) -> Text { tab.texts(css(selector)).join("|") }

@@ -1,0 +1,58 @@
+import test_tabs { css, open_tab }
+
+import ./playing { mark, text_of }
+
+with test_tabs
+
+test "only petals that overlap have a square" {
+  tab = open_tab("/")
+  expect tab.count(css(".square")) == 40 and text_of(tab, ".progress") == "0 of 20 pairs"
+  expect tab.is_visible("A over K") and not tab.is_visible("A over C")
+  tab.hover("A over K")
+  expect text_of(tab, ".label.lit") == "A|K" and tab.count(css(".shared")) == 2
+}
+
+test "a mark shows both ways, and can be turned over or erased" {
+  tab = open_tab("/")
+  mark(tab, "IJ")
+  expect tab.texts("I over J") == ["▲"] and tab.texts("J over I") == ["▼"]
+  mark(tab, "JI")
+  expect tab.texts("I over J") == ["▼"] and text_of(tab, ".progress") == "1 of 20 pairs"
+  mark(tab, "JI")
+  expect tab.count(css(".square.blank")) == 40
+}
+
+test "what follows is penciled in, and its opposite is refused as a circle" {
+  tab = open_tab("/")
+  mark(tab, "HI IJ")
+  expect tab.texts("H over J") == ["▲"] and tab.count(css(".penciled")) == 2
+  mark(tab, "JH")
+  expect text_of(tab, ".note p")
+    == "That would make a circle: J over H over I over J. Erase one of those marks first."
+  expect tab.texts("H over J") == ["▲"] and text_of(tab, ".progress") == "3 of 20 pairs"
+  mark(tab, "HI JH")
+  expect tab.texts("I over H") == ["▲"] and tab.count(css(".trouble")) == 0
+}
+
+test "marks and clearing can be undone and redone" {
+  tab = open_tab("/")
+  expect tab.is_disabled("Undo")
+  mark(tab, "IJ DC")
+  tab.click("Clear the table")
+  tab.click("Undo")
+  expect text_of(tab, ".progress") == "2 of 20 pairs"
+  tab.click("Undo")
+  expect text_of(tab, ".progress") == "1 of 20 pairs"
+  tab.click("Redo")
+  expect tab.texts("D over C") == ["▲"]
+}
+
+test "the arrow keys skip the pairs that don't overlap" {
+  tab = open_tab("/")
+  tab.press_in("A over B", "right")
+  expect tab.is_focused("A over J")
+  tab.press("up")
+  tab.press("down")
+  tab.press("enter")
+  expect tab.texts("H over J") == ["▲"]
+}
