@@ -6,11 +6,10 @@
   --ink: #17353a;
   --rule: #ddd3bf;
   --sheet: #fffcf5;
-  --highlight: #d9ebe6;
   --font-heading: "Iowan Old Style", Palatino, Georgia, "Liberation Serif", serif;
 }
 
-body { background: #f5efe1; color: var(--ink) }
+body { background: #f9f5ea }
 
 .paper-pink { --paper: #f59ab8; --edge: #b83a6b }
 .paper-white { --paper: #ffffff; --edge: #5f7487 }
@@ -24,9 +23,12 @@ main {
   max-width: 92rem;
   margin-inline: auto;
   padding: 1rem 1.75rem 2rem;
+  background: none;
+  color: var(--ink);
 }
 main > section { display: grid; gap: 0.6rem; grid-template-columns: minmax(0, 1fr) }
 
+h2, p, table { margin: 0 }
 h1 { font-size: 1.9rem; font-weight: 500 }
 h2 { font-size: 1.25rem; font-weight: 600 }
 

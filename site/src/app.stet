@@ -1,5 +1,6 @@
 import widgets/tooltips
 
+import ./pinholes { CloseUp, PinholeList }
 import ./pond { Pond }
 import ./worksheet { Worksheet }
 
@@ -11,8 +12,9 @@ view Page() {
         <p>"Read the pinholes, work out which petal lies over which, then float the lily."</p>
       </hgroup>
     </header>
-    <section class="lily-column" aria-label="The lily"><Pond/></section>
+    <section class="lily-column" aria-label="The lily"><Pond/><CloseUp/></section>
     <Worksheet/>
+    <PinholeList/>
     <tooltips.Tooltips/>
   </main>
 }

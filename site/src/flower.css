@@ -1,4 +1,4 @@
-.base { fill: #d5e3cf }
+.base { fill: #dfe7ea }
 
 /* The petals are like tissue paper, so that the reach of each shows through the others. */
 .folded {

@@ -1,5 +1,7 @@
 // The player's table. They ink some pairs, and whatever follows from those is penciled in for them.
-import ./lily { Pair, Petal }
+import ./deduction { Reading }
+import ./facts { Pinhole }
+import ./lily { Lily, Pair, Petal }
 import ./order { Order }
 import ./stacking { Stacking }
 
@@ -78,4 +80,12 @@ pub fn Sheet.layers(self, stack: [Petal]) -> List<List<Petal>> {
     below = stack.count(other => @order.is_over(petal, other))
     above <= at < stack.size - below
   }))
+}
+
+// A pinhole is met once its whole stack is in an order that fits, and broken once none can.
+pub type Standing = open | met | broken
+
+pub fn Sheet.standing(self, lily: Lily, pinhole: Pinhole) -> Standing {
+  if Reading(lily, pinhole).survivors(@order).is_empty() { return :broken }
+  if @layers(lily.petals_at(pinhole.spot)).all(layer => layer.size == 1) { :met } else { :open }
 }
