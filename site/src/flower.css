@@ -29,3 +29,28 @@ text { text-anchor: middle; dominant-baseline: central; font-weight: 700; user-s
 .pin:hover .hole { scale: 1.2 }
 .pin.chosen .hole { fill: var(--ink); stroke: white; stroke-width: 2.5; scale: 1.25 }
 .pin.chosen text { fill: white }
+
+/* On the water, the view pulls back to make room, and the paper shows the player's order. */
+.flower { transition: scale 1.4s ease-in-out }
+.markings { transition: opacity 0.4s, visibility 0.4s }
+.afloat { scale: 0.49; animation: drift 9s ease-in-out infinite }
+.afloat .markings { opacity: 0; visibility: hidden }
+.afloat .folded {
+  fill-opacity: 1;
+  stroke-opacity: 1;
+  stroke-width: 2.5;
+  transition: fill-opacity 0.8s, scale 0.5s ease-in;
+}
+.afloat .folded.risen { scale: 1 0 }
+.afloat .folded.snagged { stroke: #c22d12; stroke-width: 9; animation: tug 0.7s ease-in-out 4 }
+.blooming .base { rx: 200px; fill: #fdf3d0; transition: rx 1s, fill 1s }
+
+@keyframes drift {
+  25% { rotate: 3deg }
+  75% { rotate: -3deg }
+}
+@keyframes tug { 50% { scale: 1 0.88 } }
+
+@media (prefers-reduced-motion: reduce) {
+  .flower, .afloat .folded, .afloat .folded.snagged { animation: none; transition: none }
+}

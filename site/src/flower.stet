@@ -1,20 +1,28 @@
 // The lily from above. A square of its grid is 100 units wide, and the origin is at its center.
 import ./attention
+import ./bloom { Heart, OpenPetals }
 import ./game
 import ./lily { Line, Petal, letter, offset, petals, side, spots }
 
 pub view Flower() {
-  <g class="flower">
+  // The petals are drawn in the player's order. The true one would give the answer away.
+  live guess = game.sheet.order.example()
+
+  <g class="flower" class.afloat={game.is_afloat} class.blooming={game.is_in_bloom}>
+    <OpenPetals/>
     <rect class="base" x="-200" y="-200" width="400" height="400"/>
-    for petal in petals {
+    for petal in petals.sorted_by(it => -Int(@guess.depths[it])) {
       <Hinge petal={petal}>
         <path
           class="folded paper-{game.lily.colors[petal].name}"
           class.lit={attention.lit.has(petal)}
+          class.risen={game.opened_waves.any(wave => wave.has(petal))}
+          class.snagged={game.snagged.has(petal)}
           d={outline(petal)}
         />
       </Hinge>
     }
+    if game.is_in_bloom { <Heart/> }
     <Markings/>
   </g>
 }

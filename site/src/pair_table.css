@@ -26,3 +26,4 @@ tbody td.diagonal { background: radial-gradient(circle, #b5a88c 2px, transparent
 .square.under { border-color: transparent; background: #b5d6d1; color: var(--ink) }
 .square.penciled { border: 1px dashed #a89b80; background: var(--sheet); color: #7d8280 }
 .square.pierced { box-shadow: 0 0 0 2px #e0762c }
+.square.snagged { background: #c22d12; color: white }

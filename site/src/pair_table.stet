@@ -54,6 +54,7 @@ view Square(pair: Pair, is_cursor: Bool, on.visit) {
     class="plain square {@entry.name}"
     class.penciled={@is_penciled}
     class.pierced={attention.stack.has(pair.upper) and attention.stack.has(pair.lower)}
+    class.snagged={game.snagged.has(pair.upper) and game.snagged.has(pair.lower)}
     tabindex={if is_cursor { 0 } else { -1 }}
     aria-label="{letter(pair.upper)} over {letter(pair.lower)}"
     aria-pressed={@entry == :over}

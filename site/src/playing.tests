@@ -7,3 +7,6 @@ pub fn mark(tab: BrowserTab, words: Str) {
 }
 
 pub fn text_of(tab: BrowserTab, selector: Str) -> Text { tab.texts(css(selector)).join("|") }
+
+// Enough marks to fill the first lily's table, taken from its stacks in setter.tests.
+pub const solution = "IJ DC HI GF FE HG GD DE KA AL AJ BA BD"

@@ -1,4 +1,5 @@
 import ./flower { Flower }
+import ./game
 
 pub view Pond() {
   <svg
@@ -8,6 +9,11 @@ pub view Pond() {
     role="img"
     aria-label="The paper lily on a pond"
   >
+    if game.is_afloat {
+      for ring in 0..3 {
+        <circle class="ripple" r="400" style.animation-delay="{ring * 2}s"/>
+      }
+    }
     <Pad x={-270} y={262} size={1.0} turn={-40}/>
     <Pad x={285} y={-275} size={0.85} turn={140}/>
     <Pad x={262} y={270} size={0.4} turn={200}/>

@@ -2,8 +2,9 @@
 import icons { Icon }
 
 import ./game
+import ./lily { letter }
 import ./pair_table { PairTable }
-import ./wording { chained }
+import ./wording { chained, listed }
 
 pub view Worksheet() {
   <section aria-label="Your table">
@@ -40,9 +41,32 @@ pub view Worksheet() {
       >
         <Icon name={icons.eraser}/>
       </button>
+      <FloatButton/>
     </div>
-    <div class="note" class.trouble={game.notice is some(:refused(_))} role="status"><Note/></div>
+    <div class="note" class.trouble={game.notice is some(:refused(_) | :snagged(_))} role="status">
+      <Note/>
+    </div>
   </section>
+}
+
+view FloatButton() {
+  fn press() {
+    if game.is_afloat {
+      game.fold_up()
+    } else {
+      game.launch()
+      Window.scroll_into_view("pond")
+    }
+  }
+
+  <button
+    class="end"
+    class.primary={not game.is_afloat}
+    disabled={not game.is_complete}
+    on.click={press()}
+  >
+    if game.is_afloat { "Fold it up" } else { "Float the lily" }
+  </button>
 }
 
 view Note() {
@@ -50,6 +74,15 @@ view Note() {
     some(:refused(circle)) => <p>
       "That would make a circle: {chained(circle.petals)}. Erase one of those marks first."
     </p>
+    some(:floating) => <p>"The paper is taking up water…"</p>
+    some(:snagged(pair)) => <p>
+      <b>"{letter(pair.lower)} tried to rise, but it’s caught under {letter(pair.upper)}."</b>
+      " Mend the table, and float it again."
+    </p>
+    some(:bloomed) => {
+      waves = game.opened_waves.map(wave => listed(wave))
+      <p><b>"{waves[0]} opened first."</b>" Then came {waves[1..].join("; then ")}."</p>
+    }
     none if game.is_complete => <p>"Every pair is filled in. Float the lily to check them."</p>
     none => <p>
       "Press a square when its row’s petal lies over (▲) its column’s. Press again to erase. Whatever follows from your marks is penciled in for you."

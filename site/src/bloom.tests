@@ -1,0 +1,43 @@
+import test_tabs { css, open_tab, wait }
+
+import ./playing { mark, solution, text_of }
+
+with test_tabs
+
+test "a right table opens layer by layer" {
+  tab = open_tab("/")
+  expect tab.is_disabled("Float the lily")
+  mark(tab, solution)
+  tab.click("Float the lily")
+  wait(2s)
+  expect text_of(tab, ".open-petal") == "B|H|K" and tab.count(css(".risen")) == 3
+  wait(10s)
+  expect text_of(tab, ".open-petal") == "B|H|K|A|G|I|D|F|J|L|C|E" and tab.count(css(".heart")) == 1
+  expect text_of(tab, ".note p")
+    == "B, H and K opened first. Then came A, G and I; then D, F, J and L; then C and E."
+}
+
+test "a wrong table snags, and can be mended and floated again" {
+  tab = open_tab("/")
+  mark(tab, "{solution} CD")
+  tab.click("B over C")
+  tab.click("Float the lily")
+  wait(10s)
+  expect text_of(tab, ".note b") == "C tried to rise, but it’s caught under D."
+  expect text_of(tab, ".open-petal") == "B|H|K" and tab.count(css(".heart")) == 0
+  mark(tab, "DC")
+  expect tab.count(css(".open-petal")) == 0
+  tab.click("Float the lily")
+  wait(10s)
+  expect tab.count(css(".open-petal")) == 12
+}
+
+test "changing the table takes the lily out of the water" {
+  tab = open_tab("/")
+  mark(tab, solution)
+  tab.click("Float the lily")
+  wait(2s)
+  tab.click("Undo")
+  wait(10s)
+  expect tab.count(css(".open-petal, .heart")) == 0 and tab.is_disabled("Float the lily")
+}
