@@ -1,5 +1,6 @@
 import widgets/tooltips
 
+import ./picker { Picker }
 import ./pinholes { CloseUp, PinholeList }
 import ./pond { Pond }
 import ./worksheet { Worksheet }
@@ -11,6 +12,7 @@ view Page() {
         <h1>"Which Petal Opens First"</h1>
         <p>"Read the pinholes, work out which petal lies over which, then float the lily."</p>
       </hgroup>
+      <Picker/>
     </header>
     <section class="lily-column" aria-label="The lily"><Pond/><CloseUp/></section>
     <Worksheet/>

@@ -9,7 +9,7 @@ text { fill: var(--ink); font-size: 38px; font-weight: 700; text-anchor: middle;
 .heart .outer { fill: #f0a93c }
 .heart .seed { fill: #b9821a }
 
-@keyframes unfurl { from { scale: 1 0; visibility: hidden } }
+@keyframes unfurl { from { scale: 1 0 } }
 @keyframes swell { from { scale: 0; rotate: -60deg } }
 
 @media (prefers-reduced-motion: reduce) {

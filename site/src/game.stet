@@ -1,9 +1,12 @@
 // The lily that's being played, and what the player has done to it.
+import router
+import storage
 import extra/undo
 
 import ./floating { float }
+import ./journal { Entry, Journal, LilyId }
 import ./lily { Pair, Petal }
-import ./setter { puzzle_for }
+import ./setter { Level, Number, puzzle_for }
 import ./sheet { Circle, Sheet }
 
 const soaking_time = 1500ms
@@ -12,14 +15,20 @@ const wave_time = 1s
 // What the page has to say about the player's last move.
 pub type Notice = refused(Circle) | floating | snagged(Pair) | bloomed
 
-var marks: List<Pair> = []
+live saved = storage.slot("journal", Journal {}, on.outside_change: start_afresh())
+
+pub var id = linked_lily() else @saved.value.latest()
 pub var history = undo.History<List<Pair>>.new()
 pub var notice: Notice? = none
 pub var opened_waves: List<List<Petal>> = []
 
-pub live puzzle = puzzle_for(:gentle, 1)
+pub live journal = @saved.value
+pub live puzzle = puzzle_for(@id.level, @id.number)
 pub live lily = @puzzle.lily
-pub live sheet = Sheet.of(@marks)
+
+pub live sheet =
+  Sheet.of(@journal.entry(@id).marks.filter(it => @lily.overlaps(it.upper, it.lower)))
+
 pub live pair_count = @lily.pairs().size
 pub live filled_count = @pair_count - @sheet.order.open_pairs(@lily).size
 pub live is_complete = @filled_count == @pair_count
@@ -30,6 +39,24 @@ pub live snagged: List<Petal> = if @notice is some(:snagged(pair)) {
   [pair.upper, pair.lower]
 } else {
   []
+}
+
+fn linked_lily() -> LilyId? {
+  level = try Level.from_name(try router.query("level"))
+  number = try (try router.query("lily")).to_int()
+  LilyId { level, number: try Number.of(number) }
+}
+
+pub fn open(chosen: LilyId) {
+  @id = chosen
+  @saved.change(it => it.put(it.entry(chosen)))
+  router.replace("?level={chosen.level.name}&lily={chosen.number}")
+  start_afresh()
+}
+
+fn start_afresh() {
+  @history.clear()
+  fold_up()
 }
 
 pub fn toggle(pair: Pair) {
@@ -64,7 +91,8 @@ fn write(new_marks: List<Pair>) {
 }
 
 fn set_marks(new_marks: List<Pair>) {
-  @marks = new_marks
+  current = @id
+  @saved.change(it => it.put(Entry { ..it.entry(current), marks: copy new_marks }))
   fold_up()
 }
 
@@ -73,6 +101,13 @@ pub action launch() {
 
   if not @is_complete { return }
   opening = float(@puzzle.answer.pairs(@lily), @sheet.order)
+
+  // A win is saved at once, in case the player doesn't stay to watch.
+  current = @id
+  if opening.snag is none {
+    @saved.change(it => it.put(Entry { ..it.entry(current), has_bloomed: true }))
+  }
+
   @notice = :floating
   await sleep(soaking_time)
   for wave in opening.waves {

@@ -1,5 +1,6 @@
 // The shape of a lily, which is all that a player can see of it: a dozen petals round a square
 // grid, each with a color, and a reach over the grid when it's folded in.
+import json { Json }
 
 pub const petal_count = 12
 pub const grid_size = 4
@@ -16,6 +17,7 @@ pub data Spot { row: Line, column: Line }
 
 // One petal lying over another, directly or with others between them.
 pub data Pair { upper: Petal, lower: Petal }
+pub Pair is Json
 
 pub data Lily { colors: [Color; petal_count], reaches: [Reach; petal_count] }
 

@@ -1,5 +1,6 @@
 // Makes up lilies. Nothing here has to be trusted, since it only proposes pinholes, and
 // `Puzzle.set` decides whether they make a fair puzzle.
+import json { Json }
 import random { Rng }
 
 import ./deduction { Reading, deduce }
@@ -16,6 +17,8 @@ pub table Level | title: Str | layers: Int | min_pairs: Int | min_hard: Int | ma
   tricky        | "Tricky"   | 4           | 25             | 9             | 18
   deep          | "Deep"     | 5           | 32             | 19            | 40
 }
+
+pub Level is Json
 
 const max_facts = 2
 const min_subtle_facts = 3

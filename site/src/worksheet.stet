@@ -4,6 +4,7 @@ import icons { Icon }
 import ./game
 import ./lily { letter }
 import ./pair_table { PairTable }
+import ./picker
 import ./wording { chained, listed }
 
 pub view Worksheet() {
@@ -42,6 +43,9 @@ pub view Worksheet() {
         <Icon name={icons.eraser}/>
       </button>
       <FloatButton/>
+      if game.is_in_bloom {
+        <button class="primary" on.click={picker.skip_by(1)}>"Fold another"</button>
+      }
     </div>
     <div class="note" class.trouble={game.notice is some(:refused(_) | :snagged(_))} role="status">
       <Note/>

@@ -1,0 +1,40 @@
+// What the browser remembers: a table for each lily that's been started, and which have bloomed.
+import json { Json }
+
+import ./lily { Pair }
+import ./setter { Level, Number }
+
+pub data LilyId { level: Level = :gentle, number: Number = 1 }
+pub data Entry { id: LilyId, marks: List<Pair> = [], has_bloomed: Bool = false }
+
+// The lily that was played most recently is last.
+pub data Journal { entries: List<Entry> = [] }
+
+pub LilyId is Json
+pub Entry is Json
+pub Journal is Json
+
+pub fn Journal.entry(self, id: LilyId) -> Entry {
+  @entries.first_where(entry => entry.id == id) else Entry { id }
+}
+
+pub fn Journal.put(edit self, entry: Entry) {
+  // Playing one lily never loses the work on another.
+  claim every other in old @entries {
+    if other.id != entry.id and (other.has_bloomed or other.marks.size > 0) { @entries.has(other) }
+  }
+
+  @entries.retain(other => other.id != entry.id and other != Entry { id: other.id })
+  @entries.push(entry)
+}
+
+pub fn Journal.latest(self) -> LilyId { @entries.last()?.id else LilyId {} }
+
+// Where to carry on at a level.
+pub fn Journal.latest_at(self, level: Level) -> LilyId {
+  @entries.last_where(entry => entry.id.level == level)?.id else LilyId { level }
+}
+
+pub fn Journal.bloom_count(self, level: Level) -> Int {
+  @entries.count(entry => entry.id.level == level and entry.has_bloomed)
+}

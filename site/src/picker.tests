@@ -1,0 +1,70 @@
+import test_tabs { css, open_tab, role, wait }
+
+import ./playing { mark, solution, text_of }
+
+with test_tabs
+
+test "each lily keeps its own table, even after the page is closed" {
+  tab = open_tab("/")
+  mark(tab, "IJ DC")
+  tab.click("Tricky")
+  expect tab.count(css(".square.over")) == 0 and tab.is_disabled("Undo")
+  mark(tab, "GF")
+  tab.close()
+  later = open_tab("/")
+  expect later.texts("G over F") == ["▲"] and later.count(css(".pin")) == 13
+  later.click("Gentle")
+  expect text_of(later, ".progress") == "2 of 20 pairs"
+}
+
+test "the address names the lily, and a bad one is ignored" {
+  tab = open_tab("/?level=deep&lily=2")
+  tab.click("Previous lily")
+  expect tab.address() == "/?level=deep&lily=1" and tab.is_disabled("Previous lily")
+  expect tab.texts(css(".pinhole .chips"))[0] == "B C D G H"
+  other = open_tab("/?level=deep&lily=0", browser: "other")
+  expect text_of(other, ".progress") == "0 of 20 pairs"
+}
+
+test "a lily that blooms twice is counted once" {
+  tab = open_tab("/")
+  mark(tab, solution)
+  for button in ["Float the lily", "Fold it up", "Float the lily"] {
+    tab.click(button)
+    wait(10s)
+  }
+
+  expect text_of(tab, "small.blooms") == "1"
+  tab.click("Fold another")
+  expect text_of(tab, ".lily-name") == "Lily 2"
+}
+
+test "leaving a lily while it floats doesn't open the next one" {
+  tab = open_tab("/")
+  mark(tab, solution)
+  tab.click("Float the lily")
+  tab.click("Next lily")
+  wait(10s)
+  expect tab.count(css(".open-petal")) == 0
+    and not tab.is_visible(role(:img, "You’ve opened this one"))
+  tab.click("Previous lily")
+  expect tab.is_visible(role(:img, "You’ve opened this one"))
+}
+
+test "two tabs share a table, and Undo in one can't erase the other's marks" {
+  (first, second) = (open_tab("/"), open_tab("/"))
+  mark(first, "IJ")
+  mark(second, "DC")
+  expect text_of(first, ".progress") == "2 of 20 pairs" and first.is_disabled("Undo")
+}
+
+test "saved marks that make a circle, or join petals that don't overlap, are dropped" {
+  tab = open_tab("/")
+  marks = `{"upper":7,"lower":8},{"upper":8,"lower":9},{"upper":9,"lower":7},{"upper":9,"lower":5}`
+  tab.store(
+    :local,
+    "journal",
+    `{"entries":[{"id":{"level":"gentle","number":1},"marks":[` + marks + `]}]}`,
+  )
+  expect text_of(tab, ".progress") == "3 of 20 pairs" and tab.texts("H over J") == ["▲"]
+}
