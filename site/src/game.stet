@@ -4,6 +4,7 @@ import storage
 import extra/undo
 
 import ./floating { float }
+import ./hints { Hint, Lead, next_hint }
 import ./journal { Entry, Journal, LilyId }
 import ./lily { Pair, Petal }
 import ./setter { Level, Number, puzzle_for }
@@ -13,7 +14,14 @@ const soaking_time = 1500ms
 const wave_time = 1s
 
 // What the page has to say about the player's last move.
-pub type Notice = refused(Circle) | floating | snagged(Pair) | bloomed
+pub type Notice =
+  | refused(Circle)
+  | hinted(Hint)
+  | explained(Lead)
+  | nothing_to_hint
+  | floating
+  | snagged(Pair)
+  | bloomed
 
 live saved = storage.slot("journal", Journal {}, on.outside_change: start_afresh())
 
@@ -122,4 +130,14 @@ pub fn fold_up() {
   launch.stop()
   @opened_waves = []
   @notice = none
+}
+
+pub fn ask_for_hint() {
+  fold_up()
+  @notice = if next_hint(@puzzle, @sheet) is some(hint) { :hinted(hint) } else { :nothing_to_hint }
+}
+
+pub fn follow(lead: Lead) {
+  ink(lead.pair)
+  @notice = :explained(lead)
 }

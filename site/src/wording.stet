@@ -1,6 +1,9 @@
 // Puts facts and petals into words.
 import ./facts { Fact }
+import ./hints { Lead }
 import ./lily { Color, Petal, letter }
+
+const max_stacks_shown = 6
 
 pub fn layer_name(at: Size, layer_count: Size) -> Text {
   match at {
@@ -41,3 +44,19 @@ pub fn listed(petals: [Petal]) -> Text {
 }
 
 pub fn chained(petals: [Petal]) -> Text { petals.map(petal => "{letter(petal)}").join(" over ") }
+
+pub fn reasoning(lead: Lead) -> Text {
+  shown_count = min(lead.stacks.size, max_stacks_shown)
+  stacks =
+    lead.stacks[..shown_count].map(stack => stack.map(it => "{letter(it)}").join("")).join(", ")
+  more = if lead.stacks.size > shown_count {
+    " and {lead.stacks.size - shown_count} more"
+  } else {
+    ""
+  }
+
+  opening =
+    "From the top down, pinhole {lead.pinhole + 1} and your table allow only {stacks}{more}."
+  outcome = "{letter(lead.pair.upper)} lies over {letter(lead.pair.lower)}."
+  if lead.stacks.size == 1 { "{opening} So {outcome}" } else { "{opening} In each, {outcome}" }
+}

@@ -1,6 +1,12 @@
-import ./samples { named }
+import ./samples { named, pair }
 
 expect listed(named("C")) == "C"
 expect listed(named("CL")) == "C and L"
 expect listed(named("ACL")) == "A, C and L"
 expect chained(named("LAC")) == "L over A over C"
+
+test "an explanation counts the stacks that it has no room for" {
+  lead = Lead { pinhole: 2, pair: pair("BA"), stacks: List.filled(8, named("BA")) }
+  expect reasoning(lead)
+    .ends_with("only BA, BA, BA, BA, BA, BA and 2 more. In each, B lies over A.")
+}

@@ -1,11 +1,13 @@
 // The table, with its buttons and the line that says how it's going.
 import icons { Icon }
 
+import ./attention
 import ./game
+import ./hints { Hint }
 import ./lily { letter }
 import ./pair_table { PairTable }
 import ./picker
-import ./wording { chained, listed }
+import ./wording { chained, listed, reasoning }
 
 pub view Worksheet() {
   <section aria-label="Your table">
@@ -42,6 +44,9 @@ pub view Worksheet() {
       >
         <Icon name={icons.eraser}/>
       </button>
+      if not game.is_in_bloom {
+        <button class="ghost" on.click={show_hint()}><Icon name={icons.lightbulb}/>"Hint"</button>
+      }
       <FloatButton/>
       if game.is_in_bloom {
         <button class="primary" on.click={picker.skip_by(1)}>"Fold another"</button>
@@ -78,6 +83,9 @@ view Note() {
     some(:refused(circle)) => <p>
       "That would make a circle: {chained(circle.petals)}. Erase one of those marks first."
     </p>
+    some(:hinted(hint)) => <HintNote hint={hint}/>
+    some(:explained(lead)) => <p>{reasoning(lead)}</p>
+    some(:nothing_to_hint) => <p>"There’s nothing left to find. Float the lily!"</p>
     some(:floating) => <p>"The paper is taking up water…"</p>
     some(:snagged(pair)) => <p>
       <b>"{letter(pair.lower)} tried to rise, but it’s caught under {letter(pair.upper)}."</b>
@@ -92,4 +100,24 @@ view Note() {
       "Press a square when its row’s petal lies over (▲) its column’s. Press again to erase. Whatever follows from your marks is penciled in for you."
     </p>
   }
+}
+
+// A hint first says where to look, and gives the answer only if it's asked to.
+view HintNote(hint: Hint) {
+  match hint {
+    :mistake(pair) => <p>
+      "Look again at {chained([pair.upper, pair.lower])}. That mark is wrong."
+    </p>
+    :lead(lead) => {
+      <p>
+        "Pinhole {lead.pinhole + 1} settles {listed([lead.pair.upper, lead.pair.lower].sorted())}, given what’s in your table. "
+        <button class="link" on.click={game.follow(lead)}>"Show me how"</button>
+      </p>
+    }
+  }
+}
+
+pub fn show_hint() {
+  game.ask_for_hint()
+  if game.notice is some(:hinted(:lead(lead))) { attention.choose(lead.pinhole) }
 }

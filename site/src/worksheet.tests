@@ -56,3 +56,22 @@ test "the arrow keys skip the pairs that don't overlap" {
   tab.press("enter")
   expect tab.texts("H over J") == ["▲"]
 }
+
+test "a hint says where to look, and then explains and marks the pair" {
+  tab = open_tab("/")
+  mark(tab, "IJ")
+  tab.click("Hint")
+  expect text_of(tab, ".note p").starts_with("Pinhole 2 settles C and D,")
+  expect text_of(tab, ".pin.chosen") == "2" and tab.texts("D over C") == [""]
+  tab.click("Show me how")
+  expect text_of(tab, ".note p")
+    == "From the top down, pinhole 2 and your table allow only DC. So D lies over C."
+  expect tab.texts("D over C") == ["▲"]
+}
+
+test "a hint points out a wrong mark before anything else" {
+  tab = open_tab("/")
+  mark(tab, "IJ LA")
+  tab.click("Hint")
+  expect text_of(tab, ".note p") == "Look again at L over A. That mark is wrong."
+}

@@ -1,0 +1,17 @@
+import ./floating { float }
+import ./setter { Level, Number, puzzle_for }
+
+test "hints alone solve any lily, with no guessing" (level: Level, number: Number, guess: Pair) {
+  set_time_limit(120s)
+  puzzle = puzzle_for(level, number)
+  var sheet = Sheet.of([guess])
+  while next_hint(puzzle, sheet) is some(hint) {
+    sheet = match hint {
+      :mistake(pair) => sheet.without(pair)
+      :lead(lead) => sheet.inked(lead.pair)
+    }
+  }
+
+  expect float(puzzle.answer.pairs(puzzle.lily), sheet.order).snag is none
+  expect puzzle.pinholes.all(pinhole => sheet.standing(puzzle.lily, pinhole) == :met)
+}
