@@ -35,6 +35,9 @@ h2 { font-size: 1.25rem; font-weight: 600 }
 .masthead { grid-column: 1 / -1; display: flex; flex-wrap: wrap; gap: 0.5rem 1rem; align-items: center }
 .masthead hgroup { margin-inline-end: auto }
 
+.help h2 { outline: none }
+.help li + li, .help h2 + p { margin-block-start: 0.6rem }
+
 @media (width < 66rem) {
   main { grid-template-columns: repeat(2, minmax(0, 1fr)) }
 }

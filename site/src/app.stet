@@ -1,22 +1,42 @@
+import widgets/shortcuts
 import widgets/tooltips
 
+import ./attention
+import ./game
+import ./help { Help, Shortcut, commands }
 import ./picker { Picker }
 import ./pinholes { CloseUp, PinholeList }
 import ./pond { Pond }
-import ./worksheet { Worksheet }
+import ./worksheet { Worksheet, show_hint }
 
 view Page() {
-  <main class="light">
+  var shows_help = false
+  var listener = shortcuts.Listener()
+
+  fn run(shortcut: Shortcut) {
+    match shortcut {
+      :next_pinhole => attention.step(1)
+      :previous_pinhole => attention.step(-1)
+      :hint => show_hint()
+      :undo => game.step_back()
+      :redo => game.step_forward()
+      :help => @shows_help = true
+    }
+  }
+
+  <main class="light" on.keydown={if @listener.press(event, commands) is some(id) { run(id) }}>
     <header class="masthead">
       <hgroup>
         <h1>"Which Petal Opens First"</h1>
         <p>"Read the pinholes, work out which petal lies over which, then float the lily."</p>
       </hgroup>
       <Picker/>
+      <button on.click={@shows_help = true}>"How to play"</button>
     </header>
     <section class="lily-column" aria-label="The lily"><Pond/><CloseUp/></section>
     <Worksheet/>
     <PinholeList/>
+    if @shows_help { <Help on.close={@shows_help = false}/> }
     <tooltips.Tooltips/>
   </main>
 }

@@ -25,3 +25,31 @@ test "each petal is drawn over the squares that it reaches" {
   // Each has its left, top, width and height, in squares.
   expect drawn == ["0 0 2 3", "2 2 2 2", "1 3 2 1", "0 2 2 2"]
 }
+
+test "the help opens and closes, and the keys that it lists work" {
+  tab = open_tab("/")
+  tab.click("How to play")
+  expect tab.is_visible("Carry what you learn.")
+  tab.click("Back to the lily")
+  for key in ["n", "n", "p"] { tab.press(key) }
+  expect tab.texts(css(".pin.chosen")) == ["2"]
+  tab.press("h")
+  tab.click("Show me how")
+  tab.press("ctrl+z")
+  expect tab.texts("I over J") == [""]
+  tab.press("ctrl+shift+z")
+  expect tab.texts("I over J") == ["▲"]
+}
+
+test "the deepest lily fits a small phone" {
+  tab = open_tab("/?level=deep&lily=1")
+  tab.resize(340, 700)
+  expect not tab.overflows_horizontally(css("html"))
+}
+
+test "pressing things at random leaves the table consistent" {
+  set_time_limit(120s)
+  tab = open_tab("/")
+  tab.run_random_steps(80)
+  expect tab.count(css(".square.over")) == tab.count(css(".square.under"))
+}
