@@ -9,7 +9,7 @@
   --font-heading: "Iowan Old Style", Palatino, Georgia, "Liberation Serif", serif;
 }
 
-body { background: #f9f5ea }
+html, body { background: #f9f5ea }
 
 .paper-pink { --paper: #f59ab8; --edge: #b83a6b }
 .paper-white { --paper: #ffffff; --edge: #5f7487 }
@@ -17,7 +17,7 @@ body { background: #f9f5ea }
 
 main {
   display: grid;
-  grid-template-columns: minmax(0, 10fr) minmax(0, 10fr) minmax(0, 8fr);
+  grid-template-columns: minmax(0, 10fr) minmax(0, 10fr) minmax(0, 9.5fr);
   gap: 1rem 1.75rem;
   align-items: start;
   max-width: 92rem;
@@ -30,13 +30,13 @@ main > section { display: grid; gap: 0.6rem; grid-template-columns: minmax(0, 1f
 
 h2, p, table { margin: 0 }
 h1 { font-size: 1.9rem; font-weight: 500 }
-h2 { font-size: 1.25rem; font-weight: 600 }
+h2 { font-family: var(--font-heading); font-size: 1.3rem; font-weight: 600 }
 
 .masthead { grid-column: 1 / -1; display: flex; flex-wrap: wrap; gap: 0.5rem 1rem; align-items: center }
 .masthead hgroup { margin-inline-end: auto }
 
 .help h2 { outline: none }
-.help li + li, .help h2 + p { margin-block-start: 0.6rem }
+.help li, .help h2 + p { margin-block-start: 0.6rem }
 
 @media (width < 66rem) {
   main { grid-template-columns: repeat(2, minmax(0, 1fr)) }
@@ -44,5 +44,8 @@ h2 { font-size: 1.25rem; font-weight: 600 }
 
 @media (width < 44rem) {
   main { grid-template-columns: minmax(0, 1fr); padding-inline: 0.75rem }
-  h1 { font-size: 1.6rem }
+  .masthead { column-gap: 0.25rem }
+  .masthead hgroup { flex: 1 1 60% }
+  .masthead h1 { font-size: 1.35rem }
+  .masthead > div { order: 1 }
 }

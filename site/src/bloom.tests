@@ -25,6 +25,8 @@ test "a wrong table snags, and can be mended and floated again" {
   wait(10s)
   expect text_of(tab, ".note b") == "C tried to rise, but it’s caught under D."
   expect text_of(tab, ".open-petal") == "B|H|K" and tab.count(css(".heart")) == 0
+  expect tab.count(css(".square.snagged")) == 2
+  expect tab.count(css("g:has(> .snagged.paper-white) + g > .snagged.paper-gold")) == 1
   mark(tab, "DC")
   expect tab.count(css(".open-petal")) == 0
   tab.click("Float the lily")

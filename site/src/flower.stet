@@ -5,13 +5,16 @@ import ./game
 import ./lily { Line, Petal, letter, offset, petals, side, spots }
 
 pub view Flower() {
-  // The petals are drawn in the player's order. The true one would give the answer away.
+  // The petals are drawn in the player's order. The true one would give the answer away. Only a
+  // pair that has snagged is shown as it really lies, in front of the rest.
   live guess = game.sheet.order.example()
+  live others = petals.filter(petal => not game.snagged.has(petal))
+  live bottom_up = @others.sorted_by(petal => -Int(@guess.depths[petal])) + game.snagged.reversed()
 
   <g class="flower" class.afloat={game.is_afloat} class.blooming={game.is_in_bloom}>
     <OpenPetals/>
     <rect class="base" x="-200" y="-200" width="400" height="400"/>
-    for petal in petals.sorted_by(it => -Int(@guess.depths[it])) {
+    for petal in @bottom_up {
       <Hinge petal={petal}>
         <path
           class="folded paper-{game.lily.colors[petal].name}"
@@ -23,6 +26,7 @@ pub view Flower() {
       </Hinge>
     }
     if game.is_in_bloom { <Heart/> }
+    for petal in game.snagged { <Label petal={petal}/> }
     <Markings/>
   </g>
 }

@@ -55,10 +55,16 @@ fn linked_lily() -> LilyId? {
   LilyId { level, number: try Number.of(number) }
 }
 
+// The address always names the lily, so that it can be sent to a friend.
+task keep_address {
+  restart on @id
+
+  router.replace("?level={@id.level.name}&lily={@id.number}")
+}
+
 pub fn open(chosen: LilyId) {
   @id = chosen
   @saved.change(it => it.put(it.entry(chosen)))
-  router.replace("?level={chosen.level.name}&lily={chosen.number}")
   start_afresh()
 }
 
@@ -109,13 +115,6 @@ pub action launch() {
 
   if not @is_complete { return }
   opening = float(@puzzle.answer.pairs(@lily), @sheet.order)
-
-  // A win is saved at once, in case the player doesn't stay to watch.
-  current = @id
-  if opening.snag is none {
-    @saved.change(it => it.put(Entry { ..it.entry(current), has_bloomed: true }))
-  }
-
   @notice = :floating
   await sleep(soaking_time)
   for wave in opening.waves {
@@ -123,7 +122,13 @@ pub action launch() {
     await sleep(wave_time)
   }
 
-  @notice = if opening.snag is some(pair) { :snagged(pair) } else { :bloomed }
+  if opening.snag is some(pair) { @notice = :snagged(pair) } else { bloom() }
+}
+
+fn bloom() {
+  current = @id
+  @saved.change(it => it.put(Entry { ..it.entry(current), has_bloomed: true }))
+  @notice = :bloomed
 }
 
 pub fn fold_up() {

@@ -26,7 +26,7 @@ pub view Help(on.close) {
       </li>
       <li>
         <b>"Fill in the table."</b>
-        " If I lies over J, press the square in row I and column J. Only petals that overlap have a square. Point at a letter on the flower to see that petal’s reach."
+        " If A lies over B, press the square in row A and column B. Only petals that overlap have a square. Point at a letter on the flower to see that petal’s reach."
       </li>
       <li>
         <b>"Carry what you learn."</b>

@@ -35,7 +35,7 @@ test "a lily that blooms twice is counted once" {
   }
 
   expect text_of(tab, "small.blooms") == "1"
-  tab.click("Fold another")
+  tab.click("Try another")
   expect text_of(tab, ".lily-name") == "Lily 2"
 }
 
@@ -48,6 +48,9 @@ test "leaving a lily while it floats doesn't open the next one" {
   expect tab.count(css(".open-petal")) == 0
     and not tab.is_visible(role(:img, "You’ve opened this one"))
   tab.click("Previous lily")
+  tab.double_click("Float the lily")
+  expect not tab.is_visible(role(:img, "You’ve opened this one"))
+  wait(10s)
   expect tab.is_visible(role(:img, "You’ve opened this one"))
 }
 

@@ -6,7 +6,7 @@ li { display: grid; margin: 0 }
   grid-template-columns: 1.6rem minmax(0, 1fr) 1rem;
   gap: 0.5rem;
   align-items: center;
-  padding: 0.5rem 0.55rem;
+  padding: 0.35rem 0.5rem;
   border: 1px solid var(--rule);
   border-radius: 0.6rem;
   background: var(--sheet);

@@ -85,7 +85,7 @@ pub view CloseUp() {
       if @is_broken {
         "Your table goes against this pinhole."
       } else {
-        "From the side: the petals that your table allows in each layer."
+        "Side view: what your table allows in each layer."
       }
     </small>
   </div>

@@ -49,7 +49,7 @@ pub view Worksheet() {
       }
       <FloatButton/>
       if game.is_in_bloom {
-        <button class="primary" on.click={picker.skip_by(1)}>"Fold another"</button>
+        <button class="primary" on.click={picker.skip_by(1)}>"Try another"</button>
       }
     </div>
     <div class="note" class.trouble={game.notice is some(:refused(_) | :snagged(_))} role="status">
@@ -59,8 +59,11 @@ pub view Worksheet() {
 }
 
 view FloatButton() {
+  // A second press does nothing while the lily is opening, so a double click doesn't fold it up.
+  live has_finished = game.is_afloat and not game.launch.running
+
   fn press() {
-    if game.is_afloat {
+    if @has_finished {
       game.fold_up()
     } else {
       game.launch()
@@ -74,7 +77,13 @@ view FloatButton() {
     disabled={not game.is_complete}
     on.click={press()}
   >
-    if game.is_afloat { "Fold it up" } else { "Float the lily" }
+    if @has_finished {
+      "Fold it up"
+    } else if game.is_afloat {
+      "Floating…"
+    } else {
+      "Float the lily"
+    }
   </button>
 }
 
