@@ -19,12 +19,14 @@ pub fn next_hint(puzzle: Puzzle, sheet: Sheet) -> Hint? {
     return :mistake(wrong)
   }
 
+  var leads = List<Lead>()
   for at, pinhole in puzzle.pinholes {
     reading = Reading(puzzle.lily, pinhole)
     if reading.findings(sheet.order).first() is some(pair) {
-      return :lead(Lead { pinhole: at, pair, stacks: reading.survivors(sheet.order) })
+      leads.push(Lead { pinhole: at, pair, stacks: reading.survivors(sheet.order) })
     }
   }
 
-  none
+  // The fewer stacks there are to think about, the easier the step.
+  :lead(try leads.min_by(lead => lead.stacks.size))
 }

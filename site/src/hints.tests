@@ -15,3 +15,8 @@ test "hints alone solve any lily, with no guessing" (level: Level, number: Numbe
   expect float(puzzle.answer.pairs(puzzle.lily), sheet.order).snag is none
   expect puzzle.pinholes.all(pinhole => sheet.standing(puzzle.lily, pinhole) == :met)
 }
+
+test "a hint passes over a thick stack for an easier one" {
+  hint = next_hint(puzzle_for(:deep, 1), Sheet.of([]))
+  expect hint is some(:lead(lead)) and lead.pinhole == 2 and lead.stacks == [[6, 5]]
+}
