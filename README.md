@@ -44,7 +44,8 @@ and a puzzle that fails is thrown away. What's proved is that those checks let n
 
 ## What's only tested
 
-- That the setter does find a puzzle for a number, and that it suits its level.
+- That the setter does find a puzzle for a number, and that it suits its level. Every number was
+  also run once by hand, and each gave a puzzle.
 - That hints alone finish a lily, so you never have to guess.
 - Which squares a petal covers, and that each fact means what its sentence says. The proofs take
   both as given.

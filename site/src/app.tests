@@ -53,3 +53,18 @@ test "pressing things at random leaves the table consistent" {
   tab.run_random_steps(80)
   expect tab.count(css(".square.over")) == tab.count(css(".square.under"))
 }
+
+test "each pinhole is drawn in the square where its petals meet" {
+  tab = open_tab("/")
+  places = ["9", "2", "3", "7"].map(it => tab.attribute(css(".pin", text: it), "transform") else "")
+  expect places
+    == ["translate(-50 -150)", "translate(150 -150)", "translate(-50 150)", "translate(-150 -50)"]
+}
+
+test "each petal has its own color, on the flower and in the table" {
+  tab = open_tab("/")
+  for (color, letters) in [("pink", "BGIK"), ("white", "ACEH"), ("gold", "DFJL")] {
+    expect tab.texts(css(".label.paper-{color}")).join("") == letters
+    expect tab.texts(css("thead .paper-{color}")).join("") == letters
+  }
+}

@@ -11,6 +11,7 @@ test "a right table opens layer by layer" {
   tab.click("Float the lily")
   wait(2s)
   expect text_of(tab, ".open-petal") == "B|H|K" and tab.count(css(".risen")) == 3
+  expect tab.attribute(css(".open-petal", text: "K"), "transform") == "rotate(270)"
   wait(10s)
   expect text_of(tab, ".open-petal") == "B|H|K|A|G|I|D|F|J|L|C|E" and tab.count(css(".heart")) == 1
   expect text_of(tab, ".note p")

@@ -7,7 +7,9 @@ with test_tabs
 test "each lily keeps its own table, even after the page is closed" {
   tab = open_tab("/")
   mark(tab, "IJ DC")
+  tab.click("Next pinhole")
   tab.click("Tricky")
+  expect text_of(tab, ".pin.chosen") == "1"
   expect tab.count(css(".square.over")) == 0 and tab.is_disabled("Undo")
   mark(tab, "GF")
   tab.close()
