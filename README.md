@@ -60,9 +60,12 @@ The brief leaves these open.
 - Two petals overlap if they share a square, and touch if none lies between them in that square.
 - A square has at most one pinhole, which reports one or two facts. They're numbered in the order
   that the setter chose them.
+- A pair is hard if it's still open once each pinhole has been read by itself, with what follows
+  penciled in. A Gentle lily has at least 18 overlapping pairs, of which 1 to 8 are hard. A Tricky
+  one has at least 25, with 9 to 18 hard, and a Deep one at least 32, with 19 to 40 hard.
 - Open petals are drawn longer than folded ones, and fan out evenly, so that it looks like a flower.
 - Links and saved tables name a lily by its level and number, so a change to the setter would change
-  what they mean. A test pins the first lily of each level.
+  what they mean. Tests pin forty lilies of each level.
 
 ## Stet's parts
 

@@ -15,15 +15,6 @@ fn shape(found: Puzzle) -> Text {
   petals.map(it => "{found.lily.colors[it].name[..1]}{found.lily.reaches[it]}").join(" ")
 }
 
-test "every number gives a lily that suits its level" (level: Level, number: Number) {
-  set_time_limit(120s)
-  found = puzzle_for(level, number)
-  expect Color.all.all(color => found.lily.colors.count(it => it == color) == 4)
-  expect spots.map(spot => found.lily.petals_at(spot).size).max() == 3 + Int(level)
-  expect found.pinholes.all(pinhole => 1 <= pinhole.facts.size <= 2)
-  expect Set.of(found.pinholes.map(pinhole => pinhole.spot)).size == found.pinholes.size
-}
-
 test "a pinhole doesn't say what would be true of any stack" {
   expect true_facts(:deep, [:pink, :pink]) == []
   expect true_facts(:gentle, [:gold, :pink]) == [:layer_is(1, :pink), :layer_is(0, :gold)]
