@@ -7,9 +7,8 @@ import ./lily { Line, Petal, letter, offset, petals, side, spots }
 pub view Flower() {
   // The petals are drawn in the player's order. The true one would give the answer away. Only a
   // pair that has snagged is shown as it really lies, in front of the rest.
-  live guess = game.sheet.order.example()
-  live others = petals.filter(petal => not game.snagged.has(petal))
-  live bottom_up = @others.sorted_by(petal => -Int(@guess.depths[petal])) + game.snagged.reversed()
+  live others = game.sheet.order.bottom_up().filter(petal => not game.snagged.has(petal))
+  live bottom_up = @others + game.snagged.reversed()
 
   <g class="flower" class.afloat={game.is_afloat} class.blooming={game.is_in_bloom}>
     <OpenPetals/>
@@ -21,6 +20,7 @@ pub view Flower() {
           class.lit={attention.lit.has(petal)}
           class.risen={game.opened_waves.any(wave => wave.has(petal))}
           class.snagged={game.snagged.has(petal)}
+          data-petal={letter(petal)}
           d={outline(petal)}
         />
       </Hinge>

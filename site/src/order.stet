@@ -92,12 +92,48 @@ pub proof fn has_no_circle(order: Order, chain: [Petal]) {
   if chain.size > 2 { has_no_circle(order, chain[..chain.size - 1]) }
 }
 
-// One of the stackings that have all of this order's pairs.
-pub fn Order.example(self) -> Stacking {
-  var depths = [u8(0); petal_count]
-  for petal in 0..petal_count {
-    depths[petal] = u8(petals.count(other => @is_over(other, petal)))
+// How many of these petals are known to lie over `petal`.
+fn Order.count_over(self, petal: Petal, among: [Petal]) -> Int {
+  among.count(other => @is_over(other, petal))
+}
+
+// Whatever lies over the upper of two petals lies over the lower too, and so does the upper itself.
+proof fn lower_is_deeper(order: Order, upper: Petal, lower: Petal, among: [Petal]) {
+  require order.is_over(upper, lower)
+  claim order.count_over(upper, among) + Int(among.has(upper)) <= order.count_over(lower, among)
+
+  if among.size > 0 {
+    lower_is_deeper(order, upper, lower, among[..among.size - 1])
+  }
+}
+
+fn Order.depth(self, petal: Petal) -> Int {
+  claim every upper in 0..petal_count {
+    if @is_over(upper, petal) { @count_over(upper, petals) < result }
+  } by {
+    prove petals[upper] == upper
+    lower_is_deeper(self, upper, petal, petals)
   }
 
+  @count_over(petal, petals)
+}
+
+// One of the stackings that have all of this order's pairs.
+pub fn Order.example(self) -> Stacking {
+  claim @is_true_of(result)
+
+  var depths = [u8(0); petal_count]
+  for petal in 0..petal_count { depths[petal] = u8(@depth(petal)) }
+
   Stacking { depths }
+}
+
+// All the petals, each one after those that it's known to lie over.
+pub fn Order.bottom_up(self) -> List<Petal> {
+  claim is_permutation(result, petals)
+  claim every j in 0..result.size {
+    every i in 0..j { not @is_over(result[i], result[j]) }
+  }
+
+  petals.sorted_by(petal => -@depth(petal))
 }

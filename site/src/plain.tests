@@ -32,7 +32,8 @@ pub fn pairs_in(stack: [Petal]) -> List<Pair> {
 pub fn stacks_of(pierced: [Petal], known: Set<Pair>) -> List<List<Petal>> {
   var stacks: List<List<Petal>> = [[]]
   for _ in pierced {
-    stacks = stacks.flat_map(above => pierced.filter(it => not above.has(it)).map(it => above + [it]))
+    stacks =
+      stacks.flat_map(above => pierced.filter(it => not above.has(it)).map(it => above + [it]))
   }
 
   stacks.filter(stack => not pairs_in(stack).any(pair => known.has(pair.flipped())))

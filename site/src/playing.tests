@@ -10,3 +10,12 @@ pub fn text_of(tab: BrowserTab, selector: Str) -> Text { tab.texts(css(selector)
 
 // Enough marks to fill the first lily's table, taken from its stacks in setter.tests.
 pub const solution = "IJ DC HI GF FE HG GD DE KA AL AJ BA BD"
+
+// The letters of the folded petals, from the one that's drawn in front to the one at the back.
+pub fn drawn_from_the_top(tab: BrowserTab) -> Text {
+  letters = List.filled_by(tab.count(css(".folded")), at => {
+    tab.attribute(css(".base{" + g".repeat(at + 1)} > .folded"), "data-petal") else "?"
+  })
+
+  letters.reversed().join("")
+}

@@ -1,0 +1,41 @@
+// The folded flower shows the player's table, and mustn't give the answer away.
+import test_tabs { open_tab, wait }
+
+import ./playing { drawn_from_the_top, mark, solution }
+
+with test_tabs
+
+test "with an empty table, every lily's petals are drawn in the same order" {
+  tab = open_tab("/?level={each("gentle", "tricky", "deep")}&lily={each(1, 2)}")
+  expect drawn_from_the_top(tab) == "LKJIHGFEDCBA"
+}
+
+test "the petals are drawn as the table has them, right or wrong" {
+  tab = open_tab("/")
+  mark(tab, "IJ")
+  expect drawn_from_the_top(tab) == "LKIHGFEDCBAJ"
+  mark(tab, "JI IH")
+  expect drawn_from_the_top(tab) == "LKJGFEDCBAIH"
+}
+
+test "a hint doesn't move a petal until it's asked for the answer" {
+  tab = open_tab("/")
+  tab.click("Hint")
+  expect drawn_from_the_top(tab) == "LKJIHGFEDCBA"
+  tab.click("Show me how")
+  expect drawn_from_the_top(tab) == "LKIHGFEDCBAJ"
+}
+
+test "a float shows how the snagged pair really lies, and no other" {
+  tab = open_tab("/")
+
+  // C over D and E over F are both wrong.
+  mark(tab, "{solution} CD BC EF")
+  expect drawn_from_the_top(tab) == "KHBIGCALDJEF"
+  tab.click("Float the lily")
+  expect drawn_from_the_top(tab) == "KHBIGCALDJEF"
+  wait(10s)
+  expect drawn_from_the_top(tab) == "DCKHBIGALJEF"
+  tab.click("Fold it up")
+  expect drawn_from_the_top(tab) == "KHBIGCALDJEF"
+}
