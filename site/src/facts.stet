@@ -12,8 +12,29 @@ pub type Fact =
 
 pub data Pinhole { spot: Spot, facts: List<Fact> }
 
+// What each fact's sentence says, in terms of the places of the layers.
+pub spec fn Fact.is_true_in(self, layers: [Color]) -> Bool {
+  match self {
+    :layer_is(at, color) => at < layers.size and layers[at] == color
+    :layer_is_not(at, color) => at >= layers.size or layers[at] != color
+    :touching(a, b) => lies_right_on(layers, a, b) or lies_right_on(layers, b, a)
+    :apart(a, b) => not lies_right_on(layers, a, b) and not lies_right_on(layers, b, a)
+    :all_above(upper, lower) => every i, first in layers {
+      every j, second in layers {
+        if first == upper and second == lower { i < j }
+      }
+    }
+  }
+}
+
+spec fn lies_right_on(layers: [Color], upper: Color, lower: Color) -> Bool {
+  any at in 1..layers.size { layers[at - 1] == upper and layers[at] == lower }
+}
+
 // `layers` runs from the top down.
 pub fn Fact.holds(self, layers: [Color]) -> Bool {
+  claim result == @is_true_in(layers)
+
   match self {
     :layer_is(at, color) => layers.get(at) == color
     :layer_is_not(at, color) => layers.get(at) != color
@@ -33,10 +54,14 @@ fn are_touching(layers: [Color], a: Color, b: Color) -> Bool {
 }
 
 pub fn colors_of(lily: Lily, stack: [Petal]) -> List<Color> {
+  claim result.size == stack.size and every at, petal in stack { result[at] == lily.colors[petal] }
+
   stack.map(petal => lily.colors[petal])
 }
 
 pub fn Pinhole.allows(self, lily: Lily, stack: [Petal]) -> Bool {
+  claim result == every fact in @facts { fact.is_true_in(colors_of(lily, stack)) }
+
   layers = colors_of(lily, stack)
   @facts.all(fact => fact.holds(layers))
 }

@@ -51,10 +51,17 @@ pub fn Lily.covers(self, petal: Petal, spot: Spot) -> Bool {
 
 // The petals that cover a spot, in the order of their letters.
 pub fn Lily.petals_at(self, spot: Spot) -> List<Petal> {
+  claim every petal in 0..petal_count { result.has(petal) == @covers(petal, spot) }
+  claim every j in 0..result.size {
+    every i in 0..j { result[i] < result[j] }
+  }
+
   petals.filter(petal => @covers(petal, spot))
 }
 
 pub fn Lily.overlaps(self, a: Petal, b: Petal) -> Bool {
+  claim result == (a != b and any spot: Spot { @covers(a, spot) and @covers(b, spot) })
+
   a != b and spots.any(spot => @covers(a, spot) and @covers(b, spot))
 }
 
