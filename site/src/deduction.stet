@@ -18,7 +18,26 @@ pub spec fn Reading.is_true_of(self, stacking: Stacking) -> Bool {
   any stack in @stacks { runs_down(stack, stacking) }
 }
 
+// Whether the stack has this pinhole's petals, in an order that fits its facts.
+pub spec fn fits(stack: [Petal], lily: Lily, pinhole: Pinhole) -> Bool {
+  is_permutation(stack, lily.petals_at(pinhole.spot)) and pinhole.allows(lily, stack)
+}
+
+// Whether the stack has no pair the other way up from what's known.
+pub spec fn agrees(stack: [Petal], known: Order) -> Bool {
+  every j in 0..stack.size {
+    every i in 0..j { not known.is_over(stack[j], stack[i]) }
+  }
+}
+
+pub spec fn lies_in(pair: Pair, stack: [Petal]) -> Bool {
+  any j in 0..stack.size {
+    any i in 0..j { stack[i] == pair.upper and stack[j] == pair.lower }
+  }
+}
+
 pub fn Reading.new(lily: Lily, pinhole: Pinhole) -> Reading {
+  claim every stack: List<Petal> { result.stacks.has(stack) == fits(stack, lily, pinhole) }
   claim every stacking: Stacking {
     if pinhole.is_true_of(lily, stacking) { result.is_true_of(stacking) }
   }
@@ -28,6 +47,7 @@ pub fn Reading.new(lily: Lily, pinhole: Pinhole) -> Reading {
 }
 
 fn arrangements(petals: [Petal]) -> List<List<Petal>> {
+  claim every stack in result { is_permutation(stack, petals) }
   claim every stack: List<Petal> {
     if is_permutation(stack, petals) { result.has(stack) }
   }
@@ -60,6 +80,10 @@ proof fn without_top(stack: [Petal], petals: [Petal], at: Size) {
 
 // The stacks that are still possible, given what's known from elsewhere.
 pub fn Reading.survivors(self, known: Order) -> List<List<Petal>> {
+  claim every stack: List<Petal> {
+    result.has(stack) == (@stacks.has(stack) and agrees(stack, known))
+  }
+
   @stacks.filter(stack => not contradicts(stack, known))
 }
 
@@ -82,6 +106,12 @@ fn has_pair(stack: [Petal], pair: Pair) -> Bool {
 // The pairs that this pinhole settles, and that weren't known.
 pub fn Reading.findings(self, known: Order) -> List<Pair> {
   claim every pair in result { not known.has(pair) }
+  claim every pair in result {
+    every stack in @stacks {
+      if agrees(stack, known) { lies_in(pair, stack) }
+    }
+  }
+
   claim every stacking: Stacking {
     if @is_true_of(stacking) and known.is_true_of(stacking) {
       every pair in result { stacking.has(pair) }

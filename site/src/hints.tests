@@ -1,4 +1,5 @@
 import ./floating { float }
+import ./plain { agreed_pairs, allowed_stacks, consequences }
 import ./setter { Level, Number, puzzle_for }
 
 test "hints alone solve any lily, with no guessing" (level: Level, number: Number, guess: Pair) {
@@ -19,4 +20,20 @@ test "hints alone solve any lily, with no guessing" (level: Level, number: Numbe
 test "a hint passes over a thick stack for an easier one" {
   hint = next_hint(puzzle_for(:deep, 1), Sheet.of([]))
   expect hint is some(:lead(lead)) and lead.pinhole == 2 and lead.stacks == [[6, 5]]
+}
+
+test "each hint lists its stacks once, and no step has fewer" (level: Level, number: Number) {
+  set_time_limit(120s)
+  puzzle = puzzle_for(level, number)
+  var marks = List<Pair>()
+  while next_hint(puzzle, Sheet.of(marks)) is some(:lead(lead)) {
+    known = consequences(marks)
+    allowed = puzzle.pinholes.map(pinhole => allowed_stacks(puzzle.lily, pinhole, known))
+    steps = allowed.filter(stacks => agreed_pairs(stacks).any(pair => not known.has(pair)))
+    expect lead.stacks == allowed[lead.pinhole]
+    expect lead.stacks.size == steps.map(stacks => stacks.size).min()
+    marks.push(lead.pair)
+  }
+
+  expect not marks.is_empty()
 }

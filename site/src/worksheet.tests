@@ -69,6 +69,18 @@ test "a hint says where to look, and then explains and marks the pair" {
   expect tab.texts("D over C") == ["▲"]
 }
 
+test "an explanation leaves out the stacks that the table has ruled out" {
+  tab = open_tab("/")
+  mark(tab, "IJ DC")
+  tab.click("Hint")
+  expect text_of(tab, ".note p").starts_with("Pinhole 3 settles H and I,")
+  tab.click("Show me how")
+
+  // The pinhole alone would allow JIH too.
+  expect text_of(tab, ".note p")
+    == "From the top down, pinhole 3 and your table allow only HIJ. So H lies over I."
+}
+
 test "a hint points out a wrong mark before anything else" {
   tab = open_tab("/")
   mark(tab, "IJ LA")
