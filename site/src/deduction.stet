@@ -6,7 +6,14 @@ import ./order { Order }
 import ./stacking { Stacking }
 
 // The stacks that one pinhole's facts allow, each from the top down.
-pub data Reading { stacks: List<List<Petal>> }
+pub type Reading { pub readonly stacks: List<List<Petal>> }
+  claim every stack in @stacks { has_no_repeats(stack) }
+
+pub spec fn has_no_repeats(stack: [Petal]) -> Bool {
+  every j in 0..stack.size {
+    every i in 0..j { stack[i] != stack[j] }
+  }
+}
 
 pub spec fn runs_down(stack: [Petal], stacking: Stacking) -> Bool {
   every j in 0..stack.size {
@@ -98,20 +105,31 @@ fn contradicts(stack: [Petal], known: Order) -> Bool {
 }
 
 fn has_pair(stack: [Petal], pair: Pair) -> Bool {
+  claim if has_no_repeats(stack) { result == lies_in(pair, stack) }
+
   upper_at = stack.find(pair.upper) else return false
   lower_at = stack.find(pair.lower) else return false
   upper_at < lower_at
 }
 
+// Whether every stack that's still possible has the pair this way up.
+pub spec fn Reading.forces(self, known: Order, pair: Pair) -> Bool {
+  every stack in @stacks {
+    if agrees(stack, known) { lies_in(pair, stack) }
+  }
+}
+
+// Whether the pinhole has nothing to add to what's known.
+pub spec fn Reading.is_spent(self, known: Order) -> Bool {
+  every pair: Pair {
+    if @forces(known, pair) { known.has(pair) }
+  }
+}
+
 // The pairs that this pinhole settles, and that weren't known.
 pub fn Reading.findings(self, known: Order) -> List<Pair> {
-  claim every pair in result { not known.has(pair) }
-  claim every pair in result {
-    every stack in @stacks {
-      if agrees(stack, known) { lies_in(pair, stack) }
-    }
-  }
-
+  claim every pair in result { @forces(known, pair) and not known.has(pair) }
+  claim if result.is_empty() and @stacks.any(stack => agrees(stack, known)) { @is_spent(known) }
   claim every stacking: Stacking {
     if @is_true_of(stacking) and known.is_true_of(stacking) {
       every pair in result { stacking.has(pair) }
@@ -121,6 +139,15 @@ pub fn Reading.findings(self, known: Order) -> List<Pair> {
   stacks = @survivors(known)
   first = stacks.first() else return []
   pairs = first.flat_map(upper => first.map(lower => Pair { upper, lower }))
+  prove every pair: Pair {
+    if @forces(known, pair) {
+      pairs.has(pair) and stacks.all(stack => has_pair(stack, pair))
+    }
+  } by {
+    prove lies_in(pair, first)
+    prove first.has(pair.upper) and first.has(pair.lower)
+  }
+
   pairs.filter(pair => not known.has(pair) and stacks.all(stack => has_pair(stack, pair)))
 }
 
@@ -129,6 +156,11 @@ pub fn Reading.findings(self, known: Order) -> List<Pair> {
 pub fn deduce(readings: [Reading]) -> Order {
   claim every stacking: Stacking {
     if every reading in readings { reading.is_true_of(stacking) } { result.is_true_of(stacking) }
+  }
+
+  // Anyone who reads the pinholes until none has more to say, in any order, gets at least this far.
+  claim every other: Order {
+    if every reading in readings { reading.is_spent(other) } { other.includes(result) }
   }
 
   var known = Order()

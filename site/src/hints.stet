@@ -1,7 +1,7 @@
 // The next step for a player who's stuck.
 import ./deduction { Reading, agrees, fits, lies_in }
 import ./lily { Pair, Petal }
-import ./puzzle { Puzzle }
+import ./puzzle { Puzzle, is_stuck }
 import ./sheet { Sheet }
 
 // A pair that a pinhole settles, and the stacks there that fit both its facts and the table.
@@ -19,36 +19,64 @@ spec fn Lead.is_explained(self, puzzle: Puzzle, sheet: Sheet) -> Bool {
     }
 }
 
+// Following the hint does no harm: the true stack isn't ruled out, and the pair is right, has a
+// square in the table, and isn't filled in yet.
+spec fn Lead.is_helpful(self, puzzle: Puzzle, sheet: Sheet) -> Bool {
+  @pinhole < puzzle.pinholes.size
+    and @stacks.has(puzzle.answer.stack_at(puzzle.lily, puzzle.pinholes[@pinhole].spot))
+    and puzzle.answer.has(@pair)
+    and puzzle.lily.overlaps(@pair.upper, @pair.lower)
+    and not sheet.order.has(@pair)
+}
+
 // Mistakes come first, since nothing that's built on one can be trusted.
 pub fn next_hint(puzzle: Puzzle, sheet: Sheet) -> Hint? {
   claim if result is some(:mistake(pair)) { sheet.marks.has(pair) and not puzzle.answer.has(pair) }
   claim (result is some(:mistake(_))) == any mark in sheet.marks { not puzzle.answer.has(mark) }
   claim if result is some(:lead(lead)) {
-    puzzle.answer.has(lead.pair) and not sheet.order.has(lead.pair)
+    lead.is_explained(puzzle, sheet) and lead.is_helpful(puzzle, sheet)
   }
 
-  claim if result is some(:lead(lead)) { lead.is_explained(puzzle, sheet) }
-
-  // An explanation never rules out the way that the petals really lie.
-  claim if result is some(:lead(lead)) {
-    lead.stacks.has(puzzle.answer.stack_at(puzzle.lily, puzzle.pinholes[lead.pinhole].spot))
+  // Hints run out only when the table is full and right.
+  claim every pair: Pair {
+    if result is none and puzzle.lily.overlaps(pair.upper, pair.lower) {
+      sheet.order.has(pair) == puzzle.answer.has(pair)
+    }
   }
-
-  // The table has a square for the pair.
-  claim if result is some(:lead(lead)) { puzzle.lily.overlaps(lead.pair.upper, lead.pair.lower) }
 
   if sheet.marks.first_where(mark => not puzzle.answer.has(mark)) is some(wrong) {
     return :mistake(wrong)
   }
 
   var leads = List<Lead>()
-  for at, pinhole in puzzle.pinholes {
-    reading = Reading(puzzle.lily, pinhole)
-    if reading.findings(sheet.order).first() is some(pair) {
-      leads.push(Lead { pinhole: at, pair, stacks: reading.survivors(sheet.order) })
+  for at in 0..puzzle.pinholes.size {
+    invariant every lead in leads {
+      lead.is_explained(puzzle, sheet) and lead.is_helpful(puzzle, sheet)
     }
+
+    invariant if leads.is_empty() { is_stuck(puzzle.lily, puzzle.pinholes[..at], sheet.order) }
+
+    if lead_at(at, puzzle, sheet) is some(lead) { leads.push(lead) }
   }
 
   // The fewer stacks there are to think about, the easier the step.
   :lead(try leads.min_by(lead => lead.stacks.size))
+}
+
+fn lead_at(at: Size, puzzle: Puzzle, sheet: Sheet) -> Lead? {
+  proved require at < puzzle.pinholes.size and sheet.order.is_true_of(puzzle.answer)
+  claim if result is some(lead) { lead.is_explained(puzzle, sheet) }
+  claim if result is some(lead) { lead.is_helpful(puzzle, sheet) }
+  claim if result is none {
+    Reading(puzzle.lily, puzzle.pinholes[at]).is_spent(sheet.order)
+  }
+
+  reading = Reading(puzzle.lily, puzzle.pinholes[at])
+  pair = try reading.findings(sheet.order).first()
+  spec true_stack = puzzle.answer.stack_at(puzzle.lily, puzzle.pinholes[at].spot)
+  prove lies_in(pair, true_stack)
+  prove true_stack.has(pair.upper) and true_stack.has(pair.lower)
+  prove puzzle.lily.covers(pair.upper, puzzle.pinholes[at].spot)
+  prove puzzle.lily.covers(pair.lower, puzzle.pinholes[at].spot)
+  Lead { pinhole: at, pair, stacks: reading.survivors(sheet.order) }
 }

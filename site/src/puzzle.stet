@@ -25,6 +25,11 @@ pub spec fn settles_more(lily: Lily, earlier: [Pinhole], next: Pinhole) -> Bool 
   }
 }
 
+// Whether no pinhole, read by itself, adds anything to what's known.
+pub spec fn is_stuck(lily: Lily, pinholes: [Pinhole], known: Order) -> Bool {
+  every pinhole in pinholes { Reading(lily, pinhole).is_spent(known) }
+}
+
 pub type Puzzle {
   pub readonly lily: Lily,
   pub readonly answer: Stacking,
@@ -40,6 +45,14 @@ pub type Puzzle {
   }
   // Each pinhole settles a pair that the earlier ones left open.
   claim every at in 0..@pinholes.size { settles_more(@lily, @pinholes[..at], @pinholes[at]) }
+  // Nobody has to guess: while a pair is open, some one pinhole has more to say.
+  claim every known: Order {
+    every pair: Pair {
+      if is_stuck(@lily, @pinholes, known) and @lily.overlaps(pair.upper, pair.lower) {
+        known.settles(pair)
+      }
+    }
+  }
 
 // Chooses pinholes one after another, each time taking the first candidate that settles something
 // new. Returns none if they run out while a pair is still open.
@@ -82,6 +95,10 @@ fn could_be_flipped(lily: Lily, pinholes: [Pinhole], known: Order, pair: Pair) -
 fn shown_by(lily: Lily, pinholes: [Pinhole]) -> Order {
   claim every pair: Pair {
     if result.has(pair) { is_settled(lily, pinholes, pair) }
+  }
+
+  claim every known: Order {
+    if is_stuck(lily, pinholes, known) { known.includes(result) }
   }
 
   deduce(readings_of(lily, pinholes))

@@ -1,6 +1,6 @@
 import test_tabs { css, open_tab }
 
-import ./playing { mark, text_of }
+import ./playing { mark, solution, text_of }
 
 with test_tabs
 
@@ -86,4 +86,14 @@ test "a hint points out a wrong mark before anything else" {
   mark(tab, "IJ LA")
   tab.click("Hint")
   expect text_of(tab, ".note p") == "Look again at L over A. That mark is wrong."
+}
+
+test "a hint says that nothing is left only once the last pair is in" {
+  tab = open_tab("/")
+  mark(tab, "{solution} DE")
+  tab.click("Hint")
+  expect text_of(tab, ".note p").starts_with("Pinhole 6 settles D and E,")
+  tab.click("Show me how")
+  tab.click("Hint")
+  expect text_of(tab, ".note p") == "There’s nothing left to find. Float the lily!"
 }
