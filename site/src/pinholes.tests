@@ -30,3 +30,24 @@ test "a pinhole is ticked when its stack is finished, and crossed when the table
   mark(tab, "DC")
   expect text_of(tab, ".met .ordinal") == "1|2" and text_of(tab, ".broken .ordinal") == ""
 }
+
+test "the side view warns just when the table goes against its own pinhole" {
+  tab = open_tab("/")
+  calm = "Side view: what your table allows in each layer."
+  expect text_of(tab, ".caption") == calm
+  mark(tab, "IJ")
+  expect text_of(tab, ".caption") == calm and tab.count(css(".close-up.broken")) == 0
+  mark(tab, "JI")
+  expect text_of(tab, ".caption") == "Your table goes against this pinhole."
+  expect tab.count(css(".close-up.broken")) == 1 and text_of(tab, ".leaf") == "J|I"
+  tab.click("Next pinhole")
+  expect text_of(tab, ".caption") == calm and tab.count(css(".close-up.broken")) == 0
+}
+
+test "the tick and the cross say what they mean" {
+  tab = open_tab("/")
+  mark(tab, "IJ CD")
+  expect tab.name_of(css(".met .verdict")) == "Your table fits this"
+  expect tab.name_of(css(".broken .verdict")) == "Your table breaks this"
+  expect tab.count(css(".verdict")) == 2
+}

@@ -1,5 +1,5 @@
 // The player's table. They ink some pairs, and whatever follows from those is penciled in for them.
-import ./deduction { Reading }
+import ./deduction { Reading, agrees, fits }
 import ./facts { Pinhole }
 import ./lily { Lily, Pair, Petal }
 import ./order { Order }
@@ -17,6 +17,7 @@ pub data Circle { petals: List<Petal> }
 
 // Leaves out any mark that would close a circle, since saved marks can't be trusted.
 pub fn Sheet.of(marks: [Pair]) -> Sheet {
+  claim every mark in result.marks { marks.has(mark) }
   claim every order: Order {
     if marks.all(mark => order.has(mark)) { result.marks == marks }
   }
@@ -75,6 +76,19 @@ pub fn Sheet.chain(self, pair: Pair) -> List<Petal> {
 
 // For each layer of a stack, from the top down, the petals that this table still allows there.
 pub fn Sheet.layers(self, stack: [Petal]) -> List<List<Petal>> {
+  claim result.size == stack.size
+
+  // No petal is missing from a layer that it could be in.
+  claim every ordered: List<Petal> {
+    if is_permutation(ordered, stack) and agrees(ordered, @order) {
+      every at, petal in ordered { result[at].has(petal) }
+    }
+  } by {
+    prove every at in 0..ordered.size { result[at].has(ordered[at]) } by {
+      leaves_room(@order, stack, ordered, at)
+    }
+  }
+
   List.filled_by(stack.size, at => stack.filter(petal => {
     above = stack.count(other => @order.is_over(other, petal))
     below = stack.count(other => @order.is_over(petal, other))
@@ -82,10 +96,35 @@ pub fn Sheet.layers(self, stack: [Petal]) -> List<List<Petal>> {
   }))
 }
 
+// Those known to be over a petal all come before it, and those known to be under it come after.
+proof fn leaves_room(order: Order, stack: [Petal], ordered: [Petal], at: Size) {
+  require is_permutation(ordered, stack) and agrees(ordered, order) and at < ordered.size
+  claim stack.count(other => order.is_over(other, ordered[at])) <= at
+  claim stack.count(other => order.is_over(ordered[at], other)) < stack.size - at
+
+  prove ordered == ordered[..at] + ordered[at..]
+
+  count_join(ordered[..at], ordered[at..], other => order.is_over(other, ordered[at]))
+  count_range(ordered[at..], other => order.is_over(other, ordered[at]))
+  prove ordered == ordered[..at + 1] + ordered[at + 1..]
+  count_join(ordered[..at + 1], ordered[at + 1..], other => order.is_over(ordered[at], other))
+  count_range(ordered[..at + 1], other => order.is_over(ordered[at], other))
+}
+
 // A pinhole is met once its whole stack is in an order that fits, and broken once none can.
 pub type Standing = open | met | broken
 
 pub fn Sheet.standing(self, lily: Lily, pinhole: Pinhole) -> Standing {
+  claim (result != :broken)
+    == any stack: List<Petal> { fits(stack, lily, pinhole) and agrees(stack, @order) }
+
+  // A table that's right so far never gets a cross.
+  claim every stacking: Stacking {
+    if pinhole.is_true_of(lily, stacking) and @marks.all(mark => stacking.has(mark)) {
+      result != :broken
+    }
+  }
+
   if Reading(lily, pinhole).survivors(@order).is_empty() { return :broken }
   if @layers(lily.petals_at(pinhole.spot)).all(layer => layer.size == 1) { :met } else { :open }
 }

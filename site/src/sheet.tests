@@ -1,4 +1,6 @@
-import ./samples { named, pair, pairs, spelled }
+import ./lily { Spot }
+import ./plain { allowed_stacks, consequences, pairs_in, stacks_of }
+import ./samples { even_lily, named, pair, pairs, spelled }
 
 test "a mark that would close a circle is refused, with the shortest circle" {
   sheet = Sheet.of(pairs("AB BC CD AC"))
@@ -33,4 +35,35 @@ test "marks narrow down the petals that could be in each layer" {
   expect layers_after("CA") == ["BC", "ABC", "AB"]
   expect layers_after("CA CB") == ["C", "AB", "AB"]
   expect layers_after("CA AL LB") == ["C", "A", "B"]
+}
+
+// Every way to mark each two of these petals: blank, over or under.
+fn tables_of(stack: [Petal]) -> List<List<Pair>> {
+  var tables: List<List<Pair>> = [[]]
+  for mark in pairs_in(stack) {
+    tables = tables.flat_map(marks => [marks, marks + [mark], marks + [mark.flipped()]])
+  }
+
+  tables
+}
+
+test "the side view and the tick are right for every table of four petals" {
+  lily = even_lily(2)
+  pinhole = Pinhole { spot: Spot { row: 1, column: 1 }, facts: [:touching(:white, :white)] }
+  pierced = named("ABKL")
+  var standings = Set<Standing>()
+  for marks in tables_of(pierced) {
+    sheet = Sheet.of(marks)
+    known = consequences(sheet.marks)
+    stacks = stacks_of(pierced, known)
+    expect sheet.layers(pierced)
+      == List.filled_by(4, at => pierced.filter(petal => stacks.any(stack => stack[at] == petal)))
+
+    standing = sheet.standing(lily, pinhole)
+    expect (standing == :broken) == allowed_stacks(lily, pinhole, known).is_empty()
+    expect (standing == :met) == (stacks.size == 1 and pinhole.allows(lily, stacks[0]))
+    _ = standings.add(standing)
+  }
+
+  expect standings.size == 3
 }
