@@ -92,6 +92,16 @@ pub proof fn has_no_circle(order: Order, chain: [Petal]) {
   if chain.size > 2 { has_no_circle(order, chain[..chain.size - 1]) }
 }
 
+// With no circles, one of any petals has none of the others over it.
+pub proof fn has_a_top(order: Order, among: [Petal]) {
+  require among.size > 0
+  claim any top in among {
+    every other in among { not order.is_over(other, top) }
+  }
+
+  if among.size > 1 { has_a_top(order, among[..among.size - 1]) }
+}
+
 // How many of these petals are known to lie over `petal`.
 fn Order.count_over(self, petal: Petal, among: [Petal]) -> Int {
   among.count(other => @is_over(other, petal))
