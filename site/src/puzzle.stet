@@ -57,6 +57,8 @@ pub type Puzzle {
 // Chooses pinholes one after another, each time taking the first candidate that settles something
 // new. Returns none if they run out while a pair is still open.
 pub fn Puzzle.set(lily: Lily, answer: Stacking, take candidates: List<Pinhole>) -> Puzzle? {
+  claim if result is some(made) { made.lily == lily and made.answer == answer }
+
   var pinholes = List<Pinhole>()
   loop {
     at = candidates.find_where(it => is_worth_adding(lily, pinholes, it)) else break

@@ -26,8 +26,22 @@ const min_subtle_facts = 3
 pub const last_number = 9999
 pub type Number = Int where 1 <= it <= last_number
 
+// What README.md promises of each level. The numbers are written out again, so that a change to the
+// table above doesn't go unnoticed.
+spec fn keeps_promise(level: Level, found: Puzzle) -> Bool {
+  thickest = spots.map(spot => found.lily.petals_at(spot).size).max()
+  (pair_count, hard_count) = (found.lily.pairs().size, count_hard_pairs(found))
+  match level {
+    :gentle => thickest == 3 and pair_count >= 18 and 1 <= hard_count <= 8
+    :tricky => thickest == 4 and pair_count >= 25 and 9 <= hard_count <= 18
+    :deep => thickest == 5 and pair_count >= 32 and 19 <= hard_count <= 40
+  }
+}
+
 // A level and a number always give the same puzzle. Links and saved tables rely on that.
 pub fn puzzle_for(level: Level, number: Number) -> Puzzle {
+  claim keeps_promise(level, result)
+
   var rng = random.stream(number, Int(level))
   loop {
     if attempt(level, edit rng) is some(found) { return found }
@@ -35,6 +49,8 @@ pub fn puzzle_for(level: Level, number: Number) -> Puzzle {
 }
 
 fn attempt(level: Level, edit rng: Rng) -> Puzzle? {
+  claim if result is some(made) { keeps_promise(level, made) }
+
   lily = draw_lily(level, edit rng)
   var depths: [u8; petal_count] = [0, 1, 2, 3, 4, 5, 6, 7, 8, 9, 10, 11]
   rng.shuffle(edit depths)
@@ -76,6 +92,8 @@ fn count_hard_pairs(found: Puzzle) -> Int {
 }
 
 fn draw_lily(level: Level, edit rng: Rng) -> Lily {
+  claim suits(level, result)
+
   var lily = Lily { colors: draw_colors(edit rng), reaches: [1; petal_count] }
   loop {
     // Opposite petals are cut alike, so that the flower looks balanced.
