@@ -15,10 +15,17 @@ pub Entry is Json
 pub Journal is Json
 
 pub fn Journal.entry(self, id: LilyId) -> Entry {
+  claim result.id == id
+
   @entries.first_where(entry => entry.id == id) else Entry { id }
 }
 
 pub fn Journal.put(edit self, entry: Entry) {
+  claim @entry(entry.id) == entry and @latest() == entry.id
+  claim every other in @entries {
+    other == entry or (other.id != entry.id and old @entries.has(other))
+  }
+
   // Playing one lily never loses the work on another.
   claim every other in old @entries {
     if other.id != entry.id and (other.has_bloomed or other.marks.size > 0) { @entries.has(other) }
