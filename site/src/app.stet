@@ -2,12 +2,16 @@ import widgets/shortcuts
 import widgets/tooltips
 
 import ./attention
+import ./floating { Opening }
 import ./game
 import ./help { Help, Shortcut, commands }
 import ./picker { Picker }
 import ./pinholes { CloseUp, PinholeList }
 import ./pond { Pond }
 import ./worksheet { Worksheet, show_hint }
+
+// No handler can make a lily bloom unless it has floated it, and nothing snagged.
+claim before game.bloom() { floating.float returned Opening { snag: none, .. } }
 
 view Page() {
   var shows_help = false
