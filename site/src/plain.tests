@@ -52,3 +52,16 @@ pub fn agreed_pairs(stacks: [List<Petal>]) -> List<Pair> {
 pub fn open_pairs(lily: Lily, known: Set<Pair>) -> List<Pair> {
   lily.pairs().filter(pair => not known.has(pair) and not known.has(pair.flipped()))
 }
+
+// Takes off all the petals that have none over them, again and again.
+pub fn peeled(pairs: [Pair]) -> List<List<Petal>> {
+  var waves = List<List<Petal>>(), left = copy petals
+  while not left.is_empty() {
+    wave = left.filter(petal => not pairs.any(pair => pair.lower == petal and left.has(pair.upper)))
+    expect not wave.is_empty()
+    left.retain(petal => not wave.has(petal))
+    waves.push(wave)
+  }
+
+  waves
+}

@@ -1,6 +1,8 @@
 // Steps and questions that the page tests share.
 import test_tabs { BrowserTab, css }
 
+import ./lily { Pair }
+
 // "AB CD" presses "A over B" and "C over D".
 pub fn mark(tab: BrowserTab, words: Str) {
   for word in words.words() { tab.click("{word[0..1]} over {word[1..2]}") }
@@ -19,3 +21,5 @@ pub fn drawn_from_the_top(tab: BrowserTab) -> Text {
 
   letters.reversed().join("")
 }
+
+pub fn press(tab: BrowserTab, pair: Pair) { tab.click(css("#square-{pair.upper}-{pair.lower}")) }
