@@ -105,8 +105,8 @@ fn write(new_marks: List<Pair>) {
 }
 
 fn set_marks(new_marks: List<Pair>) {
-  current = @id
-  @saved.change(it => it.put(Entry { ..it.entry(current), marks: copy new_marks }))
+  (current, seen) = (@id, @journal.entry(@id).marks)
+  @saved.change(it => it.replace_marks(current, seen, new_marks))
   fold_up()
 }
 
@@ -144,5 +144,5 @@ pub fn ask_for_hint() {
 
 pub fn follow(lead: Lead) {
   ink(lead.pair)
-  @notice = :explained(lead)
+  if @sheet.marks.has(lead.pair) { @notice = :explained(lead) }
 }

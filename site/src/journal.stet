@@ -35,6 +35,18 @@ pub fn Journal.put(edit self, entry: Entry) {
   @entries.push(entry)
 }
 
+// `seen` has the marks that the player was looking at. If another tab has changed them since, this
+// does nothing, so that its work isn't lost.
+pub fn Journal.replace_marks(edit self, id: LilyId, seen: [Pair], marks: [Pair]) {
+  spec before = old @entry(id)
+  claim if before.marks != seen { identical(self, old self) }
+  claim if before.marks == seen { @entry(id).marks == marks }
+  claim @entry(id).has_bloomed == before.has_bloomed
+
+  current = @entry(id)
+  if current.marks == seen { @put(Entry { ..current, marks }) }
+}
+
 pub fn Journal.latest(self) -> LilyId { @entries.last()?.id else LilyId {} }
 
 // Where to carry on at a level.

@@ -1,0 +1,66 @@
+// What's kept when tabs share the browser's storage, or can't write to it.
+import test_tabs { BrowserTab, css, open_tab, wait }
+
+import ./playing { mark, solution, text_of }
+
+with test_tabs
+
+// A tab that's frozen in the background doesn't hear what another one saves.
+fn while_frozen(tab: BrowserTab, play: fn(BrowserTab)) {
+  other = open_tab("/", browser: "elsewhere")
+  other.store(:local, "journal", tab.stored(:local, "journal"))
+  play(other)
+  tab.store(:local, "journal", other.stored(:local, "journal"), is_heard: false)
+}
+
+test "a tab that was frozen can't erase the marks that another has made since" {
+  tab = open_tab("/")
+  mark(tab, "IJ")
+  while_frozen(tab, other => mark(other, "DC BA"))
+  expect text_of(tab, ".progress") == "1 of 20 pairs"
+  tab.click(each("K over L", "I over J", "Undo", "Clear the table"))
+  expect text_of(tab, ".progress") == "3 of 20 pairs" and tab.is_disabled("Undo")
+  mark(tab, "KL")
+  tab.reload()
+  expect text_of(tab, ".progress") == "4 of 20 pairs"
+}
+
+test "a tab that was frozen doesn't explain a hint that it couldn't mark" {
+  tab = open_tab("/")
+  tab.click("Hint")
+  while_frozen(tab, other => mark(other, "JI"))
+  tab.click("Show me how")
+  expect tab.texts("J over I") == ["▲"] and text_of(tab, ".note p").starts_with("Press a square")
+}
+
+test "a tab that was frozen keeps its mark, and another's work on a different lily" {
+  tab = open_tab("/")
+  while_frozen(tab, other => {
+    other.click("Deep")
+    mark(other, "GF")
+  })
+
+  mark(tab, "IJ")
+  expect tab.texts("I over J") == ["▲"]
+  tab.click("Deep")
+  expect tab.texts("G over F") == ["▲"]
+}
+
+test "a lily can be played to the end when nothing can be saved" {
+  tab = open_tab("/")
+  mark(tab, "JI")
+  tab.set_storage_full(true)
+  mark(tab, solution)
+  expect tab.is_visible("Your changes couldn't be saved on this device.")
+  tab.click("Float the lily")
+  wait(10s)
+  expect tab.count(css(".heart")) == 1
+}
+
+test "a journal that can't be read is set aside, and play goes on" {
+  tab = open_tab("/")
+  tab.store(:local, "journal", `{"entries":[{"id":{"level":"gentle","number":0}}]}`)
+  mark(tab, "IJ")
+  tab.reload()
+  expect tab.texts("I over J") == ["▲"] and tab.stored(:local, "journal.unread") is not none
+}
