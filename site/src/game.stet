@@ -6,7 +6,7 @@ import extra/undo
 import ./floating { float }
 import ./hints { Hint, Lead, next_hint }
 import ./journal { Entry, Journal, LilyId }
-import ./lily { Pair, Petal }
+import ./lily { Pair, Petal, petal_count }
 import ./setter { Level, Number, puzzle_for }
 import ./sheet { Circle, Sheet }
 
@@ -48,6 +48,15 @@ pub live snagged: List<Petal> = if @notice is some(:snagged(pair)) {
 } else {
   []
 }
+
+// A lily is in bloom only while all its petals are open and the table is right, and its petals are
+// open only while it's on the water.
+tested claim if @is_in_bloom {
+  @opened_waves.sum(wave => wave.size) == petal_count
+    and @puzzle.answer.pairs(@lily).all(pair => @sheet.order.has(pair))
+}
+
+tested claim @is_afloat or @opened_waves.is_empty()
 
 fn linked_lily() -> LilyId? {
   level = try Level.from_name(try router.query("level"))
@@ -126,9 +135,10 @@ pub action launch() {
 }
 
 fn bloom() {
+  // This comes first, since saving folds the lily up if it finds that another tab has been playing.
+  @notice = :bloomed
   current = @id
   @saved.change(it => it.put(Entry { ..it.entry(current), has_bloomed: true }))
-  @notice = :bloomed
 }
 
 pub fn fold_up() {

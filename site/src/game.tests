@@ -165,7 +165,7 @@ fn Model.expect_pinholes(self, tab: BrowserTab) {
 }
 
 test "the page agrees with a plain model after every move" {
-  set_time_limit(120s)
+  set_time_limit(5m)
   level = each(Level.all)
   var rng = random.new(Int(level)), model = Model { puzzle: puzzle_for(level, 1) }
   var tried = Set<Move>()

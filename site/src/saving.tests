@@ -64,3 +64,41 @@ test "a journal that can't be read is set aside, and play goes on" {
   tab.reload()
   expect tab.texts("I over J") == ["▲"] and tab.stored(:local, "journal.unread") is not none
 }
+
+test "a tab that was frozen counts its bloom, and keeps another's work" {
+  tab = open_tab("/")
+  mark(tab, solution)
+  while_frozen(tab, other => {
+    other.click("Deep")
+    mark(other, "GF")
+  })
+
+  tab.click("Float the lily")
+  wait(10s)
+  expect tab.attribute("Gentle", "aria-description") == "1 in bloom"
+  expect text_of(tab, ".note p") == "Every pair is filled in. Float the lily to check them."
+  tab.click("Deep")
+  expect tab.texts("G over F") == ["▲"]
+}
+
+test "a mark in another tab takes the lily out of the water" {
+  (first, second) = (open_tab("/"), open_tab("/"))
+  mark(first, solution)
+  first.click("Float the lily")
+  wait(2s)
+  expect first.count(css(".open-petal")) == 3
+  mark(second, "JI")
+  wait(10s)
+  expect first.count(css(".open-petal")) == 0
+  expect first.attribute("Gentle", "aria-description") == "0 in bloom"
+}
+
+test "a lily that has bloomed is still counted after its table is cleared" {
+  tab = open_tab("/")
+  mark(tab, solution)
+  tab.click("Float the lily")
+  wait(10s)
+  for button in ["Clear the table", "Next lily"] { tab.click(button) }
+  tab.reload()
+  expect tab.attribute("Gentle", "aria-description") == "1 in bloom"
+}
