@@ -68,3 +68,19 @@ test "each petal has its own color, on the flower and in the table" {
     expect tab.texts(css("thead .paper-{color}")).join("") == letters
   }
 }
+
+test "pointing at a square shades where its petals meet, until the pointer leaves" {
+  tab = open_tab("/")
+  tab.hover("A over J")
+  expect tab.count(css(".shared")) == 2
+  expect tab.count(css(`.shared[x="-200"][y="0"] + .shared[x="-100"][y="0"]`)) == 1
+  expect tab.texts(css("thead .lit")) == ["A", "J"] and tab.texts(css("tbody .lit")) == ["A", "J"]
+  tab.hover(css("h1"))
+  expect tab.count(css(".shared")) == 0 and tab.texts(css(".label.lit")) == ["I", "J"]
+}
+
+test "the question mark opens the help" {
+  tab = open_tab("/")
+  tab.press_in("Hint", "?")
+  expect tab.is_visible("Carry what you learn.")
+}

@@ -11,6 +11,8 @@ test "a right table opens layer by layer" {
   tab.click("Float the lily")
   wait(2s)
   expect text_of(tab, ".open-petal") == "B|H|K" and tab.count(css(".risen")) == 3
+  expect tab.count(css(".risen:is([data-petal=B], [data-petal=H], [data-petal=K])")) == 3
+  expect text_of(tab, ".open-petal.paper-pink") == "B|K"
   expect tab.attribute(css(".open-petal", text: "K"), "transform") == "rotate(270)"
   wait(10s)
   expect text_of(tab, ".open-petal") == "B|H|K|A|G|I|D|F|J|L|C|E" and tab.count(css(".heart")) == 1

@@ -73,3 +73,24 @@ test "saved marks that make a circle, or join petals that don't overlap, are dro
   )
   expect text_of(tab, ".progress") == "3 of 20 pairs" and tab.texts("H over J") == ["▲"]
 }
+
+test "a link wins over the lily that was played last, and keeps its table" {
+  tab = open_tab("/")
+  mark(tab, "IJ")
+  linked = open_tab("/?level=gentle&lily=2")
+  expect text_of(linked, ".lily-name") == "Lily 2"
+    and text_of(linked, ".progress") == "0 of 18 pairs"
+  linked.click("Previous lily")
+  expect text_of(linked, ".progress") == "1 of 20 pairs"
+}
+
+test "a link to a lily that doesn't exist opens the first" {
+  query = each(
+    "level=deep&lily=10000",
+    "level=deep&lily=-1",
+    "level=deep&lily=x",
+    "level=hard&lily=2",
+    "lily=2",
+  )
+  expect open_tab("/?{query}").address() == "/?level=gentle&lily=1"
+}

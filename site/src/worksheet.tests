@@ -97,3 +97,14 @@ test "a hint says that nothing is left only once the last pair is in" {
   tab.click("Hint")
   expect text_of(tab, ".note p") == "There’s nothing left to find. Float the lily!"
 }
+
+test "a screen reader is told what each square and petal shows" {
+  tab = open_tab("/")
+  mark(tab, "HI IJ")
+  squares = ["H over I", "I over H", "H over J", "J over H", "A over B"]
+  expect squares.map(it => tab.attribute(it, "aria-description") else "")
+    == ["over", "under", "over, in pencil", "under, in pencil", "blank"]
+  expect squares.map(it => tab.attribute(it, "aria-pressed") else "")
+    == ["true", "false", "true", "false", "false"]
+  expect tab.name_of(css("thead .petal-chip", text: "D")) == "gold D"
+}
