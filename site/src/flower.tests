@@ -1,5 +1,5 @@
 // The folded flower shows the player's table, and mustn't give the answer away.
-import test_tabs { open_tab, wait }
+import test_tabs { css, open_tab, wait }
 
 import ./playing { drawn_from_the_top, mark, solution }
 
@@ -38,4 +38,14 @@ test "a float shows how the snagged pair really lies, and no other" {
   expect drawn_from_the_top(tab) == "DCKHBIGALJEF"
   tab.click("Fold it up")
   expect drawn_from_the_top(tab) == "KHBIGCALDJEF"
+}
+
+test "the outlines of a pinhole's petals cross in the order of their letters" {
+  tab = open_tab("/?level=deep&lily=1")
+  outlines = List.filled_by(tab.count(css(".reach")), at => {
+    tab.attribute(css(".squares{" + g".repeat(at + 1)} > .reach"), "data-petal") else "?"
+  })
+
+  // From the top down, they really lie GDHCB.
+  expect outlines.join("") == "BCDGH"
 }

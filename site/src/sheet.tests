@@ -7,6 +7,11 @@ test "a mark that would close a circle is refused, with the shortest circle" {
   expect sheet.inked(pair("DA")) fails Circle { petals: [3, 0, 2, 3] }
 }
 
+test "the shortest circle is named, whichever way round was marked first" {
+  sheet = Sheet.of(pairs(each("AB BE AC CD DE", "AC CD DE AB BE")))
+  expect sheet.inked(pair("EA")) fails Circle { petals: [4, 0, 1, 4] }
+}
+
 test "a mark can be turned over, unless the others still hold it" {
   expect Sheet.of(pairs("AB BC")).inked(pair("BA")).marks == pairs("BC BA")
   expect Sheet.of(pairs("AB BC AC")).inked(pair("CA")) fails Circle { .. }

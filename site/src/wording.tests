@@ -10,3 +10,9 @@ test "an explanation counts the stacks that it has no room for" {
   expect reasoning(lead)
     .ends_with("only BA, BA, BA, BA, BA, BA and 2 more. In each, B lies over A.")
 }
+
+test "an explanation with two stacks says that the pair is in each" {
+  lead = Lead { pinhole: 6, pair: pair("KA"), stacks: [named("KAL"), named("KLA")] }
+  expect reasoning(lead)
+    == "From the top down, pinhole 7 and your table allow only KAL, KLA. In each, K lies over A."
+}
