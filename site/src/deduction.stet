@@ -145,7 +145,6 @@ pub fn Reading.findings(self, known: Order) -> List<Pair> {
     }
   } by {
     prove lies_in(pair, first)
-    prove first.has(pair.upper) and first.has(pair.lower)
   }
 
   pairs.filter(pair => not known.has(pair) and stacks.all(stack => has_pair(stack, pair)))

@@ -121,7 +121,6 @@ fn Order.depth(self, petal: Petal) -> Int {
   claim every upper in 0..petal_count {
     if @is_over(upper, petal) { @count_over(upper, petals) < result }
   } by {
-    prove petals[upper] == upper
     lower_is_deeper(self, upper, petal, petals)
   }
 

@@ -105,8 +105,6 @@ proof fn leaves_room(order: Order, stack: [Petal], ordered: [Petal], at: Size) {
   prove ordered == ordered[..at] + ordered[at..]
 
   count_join(ordered[..at], ordered[at..], other => order.is_over(other, ordered[at]))
-  count_range(ordered[at..], other => order.is_over(other, ordered[at]))
-  prove ordered == ordered[..at + 1] + ordered[at + 1..]
   count_join(ordered[..at + 1], ordered[at + 1..], other => order.is_over(ordered[at], other))
   count_range(ordered[..at + 1], other => order.is_over(ordered[at], other))
 }
