@@ -42,6 +42,9 @@ pub fn Journal.replace_marks(edit self, id: LilyId, seen: [Pair], marks: [Pair])
   claim if before.marks != seen { identical(self, old self) }
   claim if before.marks == seen { @entry(id).marks == marks }
   claim @entry(id).has_bloomed == before.has_bloomed
+  claim every other in old @entries {
+    if other.id != id and (other.has_bloomed or other.marks.size > 0) { @entries.has(other) }
+  }
 
   current = @entry(id)
   if current.marks == seen { @put(Entry { ..current, marks }) }
