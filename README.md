@@ -6,7 +6,8 @@ the lily. If you're right it opens layer by layer, and if not, a petal snags.
 
     stet run --watch    # serves it at http://127.0.0.1:8080, and needs Node 22.15 or later
     stet prove
-    stet test           # a few tests need Chromium
+    stet test           # about two minutes, and a few tests need Chromium
+    slow/every_lily.sh  # about five minutes; run it after changing the setter or the solver
 
 It's written in Stet, whose pages are experimental. It has only been tried in Chromium.
 
@@ -20,38 +21,70 @@ It's written in Stet, whose pages are experimental. It has only been tried in Ch
 - Hint names a wrong mark, or else the pinhole to look at, and explains the step if you ask.
 - Gentle, Tricky and Deep lilies have stacks of up to three, four and five petals. Each level has
   9,999. The address names the lily, so you can send it to a friend, and the browser keeps your tables.
+- The folded flower is drawn as your table has it, so it doesn't give the answer away.
 
 ## What's proved
 
-The files are in site/src.
+The files are in site/src. The proofs are about calls that return, so they don't rule out a panic.
 
 - **No circles.** Going from a petal to one under it never leads back to the first, in the lily
   (stacking.stet) or in your table (order.stet).
 - **One answer.** Every way of folding the lily that fits the pinholes agrees on every two petals
-  that overlap, and no pinhole lies (puzzle.stet).
+  that overlap, and no pinhole lies (puzzle.stet). Each kind of fact is judged by the places of the
+  layers, as it should be (facts.stet), and petals overlap just when they share a square
+  (lily.stet). Which squares a petal covers, and the words for a fact, are only tested.
 - **Each pinhole settles something new.** Some overlapping pair could lie either way given the
   earlier pinholes, and only one way once this one is added (puzzle.stet).
+- **No guessing.** While your marks are right and a pair is open, some one pinhole settles another
+  pair (puzzle.stet, hints.stet).
+- **A lily suits its level.** Its thickest stack, its pairs and its hard pairs are within the limits
+  under Choices (setter.stet). Counting the hard pairs is only tested.
 - **A fair table.** A mark isn't refused if some way of folding has it along with your others.
   Erasing or turning over a mark leaves the others alone. If your marks are right, so is the pencil
   (sheet.stet).
+- **Fair crosses.** A pinhole is crossed just when no stack fits both it and your table, so never
+  while your marks are right. The side view leaves no petal out of a layer that it could be in
+  (sheet.stet). The ticks, and that the side view shows no more petals than those, are only tested.
+- **The flower follows your table.** Its order of drawing has every petal, and goes against none of
+  your pairs (order.stet). That the page draws in that order is only tested.
 - **A fair float.** A full table snags if and only if it has an overlapping pair wrong, and the pair
-  that snags is one of those (floating.stet).
-- **Honest hints.** A mark that a hint calls wrong is wrong, and a pair that it gives is right and
-  not yet in your table (hints.stet).
+  that snags is one of those. A float always ends. No petal opens before those that really lie over
+  it, or in two waves, and unless there's a snag they all open (floating.stet). The page calls
+  `bloom` only after a float with no snag (app.stet), which rests on Stet's experimental model of
+  pages.
+- **Honest hints.** If a mark is wrong, the hint names a wrong one. Otherwise the pair that it gives
+  is right, has a square, and isn't in your table yet. The stacks behind its explanation are just
+  those that the named pinhole and your table allow, the true one is among them, and each has the
+  pair that way up. Hints run out only when the table is full and right (hints.stet).
+- **Saving loses no work.** Saving one lily keeps the others' marks and blooms. New marks replace
+  only the table that you were looking at, and never one that has changed since (journal.stet).
+  That's about the journal itself, and reading and writing the browser's storage is only tested.
 
-The setter (setter.stet) only proposes puzzles. The second and third rules are checked for each one,
-and a puzzle that fails is thrown away. What's proved is that those checks let no bad one through.
+## What's checked as it runs
+
+The setter (setter.stet) only proposes puzzles. One answer, something new, no guessing and the
+level's limits are checked for each one, and a puzzle that fails is thrown away. What's proved is
+that those checks let no bad one through, and not that any gets through.
+
+A float checks that the table is full, and the page doesn't start one until it is.
 
 ## What's only tested
 
-- That the setter does find a puzzle for a number, and that it suits its level. Every number was
-  also run once by hand, and each gave a puzzle.
-- That hints alone finish a lily, so you never have to guess.
-- Which squares a petal covers, and that each fact means what its sentence says. The proofs take
-  both as given.
-- Which petals open together, the circle that a refusal names, the ticks and the side view.
+plain.tests has a slow, plain version of the reasoning, for these tests to compare with.
+
+- That each number gives a lily, which suits its level and stays the same. The tests pin forty
+  lilies of each level, and slow/every_lily.sh checks and pins all 29,997.
+- That a hint is the step with the fewest stacks, and lists each of them once.
+- Which petals open together, and the circle that a refusal names.
+- The ticks and the side view, on every table of one stack of four petals.
+- That the flower, the side view and a hint's first words give nothing away. Any view can read the
+  answer, so a new one would need a test of its own.
 - All that the page draws and does, including passing the right lily and table to the rules, undo,
-  links, saving and a second tab.
+  links, saving and a second tab. Lilies of each level are filled in and floated, and random play
+  is compared with the plain version after each move. After every event of these tests, two tested
+  claims check that the open petals match what the page says (game.stet).
+
+Nothing checks how the style sheets look, such as that pink paper is pink, or the animation.
 
 ## Choices
 
@@ -65,7 +98,10 @@ The brief leaves these open.
   one has at least 25, with 9 to 18 hard, and a Deep one at least 32, with 19 to 40 hard.
 - Open petals are drawn longer than folded ones, and fan out evenly, so that it looks like a flower.
 - Links and saved tables name a lily by its level and number, so a change to the setter would change
-  what they mean. Tests pin forty lilies of each level.
+  what they mean. Tests pin them.
+- Whatever another tab saves clears Undo and takes the lily out of the water. A tab that was frozen
+  finds out when it next saves. If its lily's table has changed, that move is dropped, and it shows
+  the newest table.
 
 ## Stet's parts
 
