@@ -81,8 +81,8 @@ plain.tests has a slow, plain version of the reasoning, for these tests to compa
   answer, so a new one would need a test of its own.
 - All that the page draws and does, including passing the right lily and table to the rules, undo,
   links, saving and a second tab. Lilies of each level are filled in and floated, and random play
-  is compared with the plain version after each move. After every event of these tests, two tested
-  claims check that the open petals match what the page says (game.stet).
+  is compared with the plain version after each move. As these tests run, two tested claims check
+  that the open petals match what the page says, though a long test only samples them (game.stet).
 
 Nothing checks how the style sheets look, such as that pink paper is pink, or the animation.
 
