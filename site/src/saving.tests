@@ -102,3 +102,21 @@ test "a lily that has bloomed is still counted after its table is cleared" {
   tab.reload()
   expect tab.attribute("Gentle", "aria-description") == "1 in bloom"
 }
+
+test "a cleared table comes back with Undo, though another tab has gone to a different lily" {
+  (first, second) = (open_tab("/"), open_tab("/"))
+  mark(first, "IJ DC")
+  first.click("Clear the table")
+  second.click("Next lily")
+  first.press("ctrl+z")
+  expect text_of(first, ".progress") == "2 of 20 pairs"
+}
+
+test "a tab that was frozen can undo its first move" {
+  tab = open_tab("/")
+  mark(tab, "IJ DC")
+  while_frozen(tab, other => other.click("Deep"))
+  tab.click("Clear the table")
+  tab.press("ctrl+z")
+  expect text_of(tab, ".progress") == "2 of 20 pairs"
+}
