@@ -1,4 +1,5 @@
 // What's kept when tabs share the browser's storage, or can't write to it.
+import random { Rng }
 import test_tabs { BrowserTab, css, open_tab, wait }
 
 import ./playing { mark, solution, text_of }
@@ -119,4 +120,42 @@ test "a tab that was frozen can undo its first move" {
   tab.click("Clear the table")
   tab.press("ctrl+z")
   expect text_of(tab, ".progress") == "2 of 20 pairs"
+}
+
+// Leafs through, marks and clears lilies other than the first Gentle one.
+fn play_elsewhere(other: BrowserTab, edit rng: Rng) {
+  match rng.below(4) {
+    0 => other.click("Next lily")
+    1 if other.is_enabled("Clear the table") => other.click("Clear the table")
+    else => {
+      other.click("Hint")
+      other.click("Show me how")
+    }
+  }
+}
+
+test "a tab plays just as it would alone, whatever another does with other lilies" {
+  set_time_limit(120s)
+  is_heard = each(true, false)
+  (tab, alone) = (open_tab("/"), open_tab("/", browser: "alone"))
+  other = open_tab("/?level=gentle&lily=2", browser: "elsewhere")
+  var rng = random.new(Int(is_heard))
+  for it in [tab, alone] { mark(it, solution) }
+
+  // These go through every kind of note, with Undo and Redo both in use.
+  steps = [
+    "Clear the table", "Undo", "Undo", "Redo", "J over H", "Hint", "D over E", "Hint",
+    "Show me how", "E over F", "Hint", "Float the lily", "Fold it up", "Undo", "Float the lily",
+  ]
+
+  for step in steps {
+    for it in [tab, alone] { it.click(step) }
+    other.store(:local, "journal", tab.stored(:local, "journal"))
+    play_elsewhere(other, edit rng)
+    tab.store(:local, "journal", other.stored(:local, "journal"), is_heard: is_heard)
+    if step == "Float the lily" { wait(10s) }
+    expect tab.screen() == alone.screen()
+  }
+
+  expect tab.count(css(".heart")) == 1
 }
