@@ -99,9 +99,9 @@ The brief leaves these open.
 - Open petals are drawn longer than folded ones, and fan out evenly, so that it looks like a flower.
 - Links and saved tables name a lily by its level and number, so a change to the setter would change
   what they mean. Tests pin them.
-- Whatever another tab saves clears Undo and takes the lily out of the water. A tab that was frozen
-  finds out when it next saves. If its lily's table has changed, that move is dropped, and it shows
-  the newest table.
+- If another tab changes this lily's table, that clears Undo and takes the lily out of the water.
+  What it does with other lilies disturbs nothing. A tab that was frozen finds out when it next
+  saves. If its lily's table has changed, that move is dropped, and it shows the newest table.
 
 ## Stet's parts
 

@@ -23,9 +23,12 @@ pub type Notice =
   | snagged(Pair)
   | bloomed
 
-live saved = storage.slot("journal", Journal {}, on.outside_change: start_afresh())
+live saved = storage.slot("journal", Journal {}, on.outside_change: catch_up())
 
 pub var id = linked_lily() else @saved.value.latest()
+
+// The saved marks that Undo, the note and the float are about.
+var seen_marks = @saved.value.entry(@id).marks
 pub var history = undo.History<List<Pair>>.new()
 pub var notice: Notice? = none
 pub var opened_waves: List<List<Petal>> = []
@@ -77,7 +80,13 @@ pub fn open(chosen: LilyId) {
   start_afresh()
 }
 
+// Another tab has saved something, which matters only if it has changed this lily's table.
+fn catch_up() {
+  if @journal.entry(@id).marks != @seen_marks { start_afresh() }
+}
+
 fn start_afresh() {
+  @seen_marks = @journal.entry(@id).marks
   @history.clear()
   fold_up()
 }
@@ -114,8 +123,9 @@ fn write(new_marks: List<Pair>) {
 }
 
 fn set_marks(new_marks: List<Pair>) {
-  (current, seen) = (@id, @journal.entry(@id).marks)
+  (current, seen) = (@id, @seen_marks)
   @saved.change(it => it.replace_marks(current, seen, new_marks))
+  @seen_marks = @journal.entry(@id).marks
   fold_up()
 }
 
@@ -135,7 +145,7 @@ pub action launch() {
 }
 
 fn bloom() {
-  // This comes first, since saving folds the lily up if it finds that another tab has been playing.
+  // This comes first, since saving folds the lily up if another tab has changed its table.
   @notice = :bloomed
   current = @id
   @saved.change(it => it.put(Entry { ..it.entry(current), has_bloomed: true }))

@@ -77,9 +77,30 @@ test "a tab that was frozen counts its bloom, and keeps another's work" {
   tab.click("Float the lily")
   wait(10s)
   expect tab.attribute("Gentle", "aria-description") == "1 in bloom"
-  expect text_of(tab, ".note p") == "Every pair is filled in. Float the lily to check them."
+  expect text_of(tab, ".note b") == "B, H and K opened first."
   tab.click("Deep")
   expect tab.texts("G over F") == ["▲"]
+}
+
+test "a tab that was frozen counts its bloom, and folds up if its table has changed" {
+  tab = open_tab("/")
+  mark(tab, solution)
+  while_frozen(tab, other => mark(other, "EF"))
+  tab.click("Float the lily")
+  wait(10s)
+  expect tab.attribute("Gentle", "aria-description") == "1 in bloom"
+  expect text_of(tab, ".note p") == "Every pair is filled in. Float the lily to check them."
+  expect tab.texts("E over F") == ["▲"]
+}
+
+test "another tab's change to this table clears Undo, even if it puts back an earlier table" {
+  (first, second) = (open_tab("/"), open_tab("/"))
+  mark(first, "IJ")
+  mark(second, "IJ")
+  expect first.is_disabled("Undo")
+  mark(second, "IJ")
+  mark(first, "DC")
+  expect second.is_disabled("Undo") and text_of(second, ".progress") == "2 of 20 pairs"
 }
 
 test "a mark in another tab takes the lily out of the water" {
