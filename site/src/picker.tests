@@ -94,3 +94,13 @@ test "a link to a lily that doesn't exist opens the first" {
   )
   expect open_tab("/?{query}").address() == "/?level=gentle&lily=1"
 }
+
+test "coming back to a level finds the lily that was left, though it has no marks" {
+  tab = open_tab("/?level=deep&lily=5000")
+  if each(false, true) {
+    for button in ["Next lily", "Previous lily"] { tab.click(button) }
+  }
+
+  for button in ["Gentle", "Deep"] { tab.click(button) }
+  expect text_of(tab, ".lily-name") == "Lily 5000"
+}
