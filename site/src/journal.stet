@@ -26,6 +26,11 @@ pub fn Journal.put(edit self, entry: Entry) {
     other == entry or (other.id != entry.id and old @entries.has(other))
   }
 
+  // Each level keeps its place.
+  claim every level: Level {
+    @latest_at(level) == if level == entry.id.level { entry.id } else { old @latest_at(level) }
+  }
+
   // Playing one lily never loses the work on another.
   claim every other in old @entries {
     if other.id != entry.id and (other.has_bloomed or other.marks.size > 0) { @entries.has(other) }

@@ -1,3 +1,4 @@
+import random
 import test_tabs { css, open_tab, role, wait }
 
 import ./playing { mark, solution, text_of }
@@ -103,4 +104,29 @@ test "coming back to a level finds the lily that was left, though it has no mark
 
   for button in ["Gentle", "Deep"] { tab.click(button) }
   expect text_of(tab, ".lily-name") == "Lily 5000"
+}
+
+test "each level goes back to where it was left, after any walk among the lilies" {
+  set_time_limit(120s)
+  var rng = random.new(each(1, 2)), level = Level.gentle, places = [20, 1, 1]
+  tab = open_tab("/?level=gentle&lily=20")
+  for _ in 0..24 {
+    match rng.below(6) {
+      0 => {
+        tab.click("Next lily")
+        places[Int(level)] += 1
+      }
+      1 => {
+        places[Int(level)] = rng.between(1, 9000)
+        tab.visit("/?level={level.name}&lily={places[Int(level)]}")
+      }
+      2 => mark(tab, "AB")
+      else => {
+        level = Level.all[rng.below(3)]
+        tab.click(level.title)
+      }
+    }
+
+    expect tab.address() == "/?level={level.name}&lily={places[Int(level)]}"
+  }
 }
