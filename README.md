@@ -20,7 +20,8 @@ It's written in Stet, whose pages are experimental. It has only been tried in Ch
 - A pinhole gets a tick when its stack is finished and fits, and a cross when your table breaks it.
 - Hint names a wrong mark, or else the pinhole to look at, and explains the step if you ask.
 - Gentle, Tricky and Deep lilies have stacks of up to three, four and five petals. Each level has
-  9,999. The address names the lily, so you can send it to a friend, and the browser keeps your tables.
+  9,999. The address names the lily, so you can send it to a friend, and the browser keeps your tables
+  and your place in each level.
 - The folded flower is drawn as your table has it, so it doesn't give the answer away.
 
 ## What's proved
@@ -57,8 +58,9 @@ The files are in site/src. The proofs are about calls that return, so they don't
   those that the named pinhole and your table allow, the true one is among them, and each has the
   pair that way up. Hints run out only when the table is full and right (hints.stet).
 - **Saving loses no work.** Saving one lily keeps the others' marks and blooms. New marks replace
-  only the table that you were looking at, and never one that has changed since (journal.stet).
-  That's about the journal itself, and reading and writing the browser's storage is only tested.
+  only the table that you were looking at, and never one that has changed since. Saving at one level
+  keeps your place in the others (journal.stet). That's about the journal itself. What the page puts
+  in it, and reading and writing the browser's storage, are only tested.
 
 ## What's checked as it runs
 

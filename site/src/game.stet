@@ -75,8 +75,13 @@ task keep_address {
 }
 
 pub fn open(chosen: LilyId) {
-  @id = chosen
-  @saved.change(it => it.put(it.entry(chosen)))
+  // The lily that's being left isn't in the journal yet if a link opened it.
+  left = replace(edit @id, chosen)
+  @saved.change(it => {
+    it.put(it.entry(left))
+    it.put(it.entry(chosen))
+  })
+
   start_afresh()
 }
 

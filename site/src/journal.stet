@@ -36,7 +36,11 @@ pub fn Journal.put(edit self, entry: Entry) {
     if other.id != entry.id and (other.has_bloomed or other.marks.size > 0) { @entries.has(other) }
   }
 
-  @entries.retain(other => other.id != entry.id and other != Entry { id: other.id })
+  // A blank entry only marks its level's place, so it goes once that place moves.
+  @entries.retain(other => {
+    other.id.level != entry.id.level or (other.id != entry.id and other != Entry { id: other.id })
+  })
+
   @entries.push(entry)
 }
 

@@ -15,4 +15,9 @@ test "leafing through lilies without playing them doesn't fill the journal" {
   var journal = Journal {}
   for number in 1..=50 { journal.put(journal.entry(LilyId { number })) }
   expect journal.entries.size == 1 and journal.latest().number == 50
+  for number in 1..=50 {
+    for level in Level.all { journal.put(journal.entry(LilyId { level, number })) }
+  }
+
+  expect journal.entries.size == 3
 }
