@@ -108,3 +108,22 @@ test "a screen reader is told what each square and petal shows" {
     == ["true", "false", "true", "false", "false"]
   expect tab.name_of(css("thead .petal-chip", text: "D")) == "gold D"
 }
+
+test "the keyboard's square shows where its petals meet, as the pointer's does" {
+  tab = open_tab("/")
+  tab.press_in("A over B", "right")
+  expect text_of(tab, ".label.lit") == "A|J" and tab.count(css(".shared")) == 2
+  tab.press("tab")
+  expect text_of(tab, ".label.lit") == "I|J" and tab.count(css(".shared")) == 0
+}
+
+test "a key shows one petal's reach at a time, until a pinhole is chosen" {
+  tab = open_tab("/")
+  var shown = List<Text>()
+  for key in ["r", "r", "shift+r", "shift+r", "r", "n", "shift+r"] {
+    tab.press(key)
+    shown.push(text_of(tab, ".label.lit"))
+  }
+
+  expect shown == ["A", "B", "A", "L", "A", "C|D", "L"]
+}
