@@ -14,7 +14,8 @@ It's written in Stet, whose pages are experimental. It has only been tried in Ch
 ## Playing
 
 - Choose a pinhole to see its petals on the flower, in the table and from the side. Point at a
-  letter on the flower to see that petal's reach.
+  letter on the flower, or press R, to see a petal's reach. Point at a square of the table, or go to
+  it with the arrows, to see where its two petals meet.
 - Press a square of the table when its row's petal lies over its column's, and press it again to
   erase. What follows from your marks is penciled in, and counts as filled.
 - A pinhole gets a tick when its stack is finished and fits, and a cross when your table breaks it.

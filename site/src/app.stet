@@ -21,6 +21,8 @@ view Page() {
     match shortcut {
       :next_pinhole => attention.step(1)
       :previous_pinhole => attention.step(-1)
+      :next_petal => attention.step_petal(1)
+      :previous_petal => attention.step_petal(-1)
       :hint => show_hint()
       :undo => game.step_back()
       :redo => game.step_forward()

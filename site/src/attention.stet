@@ -1,6 +1,6 @@
 // What the player is looking at, which every part of the page lights up.
 import ./game
-import ./lily { Petal }
+import ./lily { Petal, petal_count }
 
 var chosen: Size = 0
 pub var pointed: List<Petal> = []
@@ -20,3 +20,9 @@ pub fn step(distance: Int) {
 }
 
 pub fn point_at(petals: List<Petal>) { @pointed = petals }
+
+// Goes round the flower one petal at a time, starting between L and A.
+pub fn step_petal(distance: Int) {
+  next = if @pointed is [petal] { petal + distance } else { min(distance, 0) }
+  point_at([next.floor_mod(petal_count)])
+}

@@ -2,11 +2,21 @@
 import widgets/dialog
 import widgets/shortcuts { Command }
 
-pub type Shortcut = next_pinhole | previous_pinhole | hint | undo | redo | help
+pub type Shortcut =
+  | next_pinhole
+  | previous_pinhole
+  | next_petal
+  | previous_petal
+  | hint
+  | undo
+  | redo
+  | help
 
 pub const commands: List<Command<Shortcut>> = [
   Command { id: :next_pinhole, label: "Next pinhole", keys: "n" },
   Command { id: :previous_pinhole, label: "Previous pinhole", keys: "p" },
+  Command { id: :next_petal, label: "Next petal’s reach", keys: "r" },
+  Command { id: :previous_petal, label: "Previous petal’s reach", keys: "shift+r" },
   Command { id: :hint, label: "Hint", keys: "h" },
   Command { id: :undo, label: "Undo", keys: "mod+z" },
   Command { id: :redo, label: "Redo", keys: "mod+shift+z" },

@@ -62,7 +62,11 @@ view Square(pair: Pair, is_cursor: Bool, on.visit) {
     on.click={game.toggle(pair)}
     on.pointerenter={attention.point_at([pair.upper, pair.lower])}
     on.pointerleave={attention.point_at([])}
-    on.focus={on.visit()}
+    on.focus={
+      on.visit()
+      attention.point_at([pair.upper, pair.lower])
+    }
+    on.blur={attention.point_at([])}
     on.keydown={move_focus(pair, event)}
   >
     {@entry.symbol}
