@@ -80,8 +80,9 @@ plain.tests has a slow, plain version of the reasoning, for these tests to compa
 - That a hint is the step with the fewest stacks, and lists each of them once.
 - Which petals open together, and the circle that a refusal names.
 - The ticks and the side view, on every table of one stack of four petals.
-- That the flower, the side view and a hint's first words give nothing away. Any view can read the
-  answer, so a new one would need a test of its own.
+- That the flower, the side view and a hint's first words give nothing away. A view can't read the
+  answer, since the compiler keeps the puzzle inside game.stet, but a hint holds its pair's answer
+  before it's asked to show it.
 - All that the page draws and does, including passing the right lily and table to the rules, undo,
   links, saving and a second tab. Lilies of each level are filled in and floated, and random play
   is compared with the plain version after each move. As these tests run, two tested claims check

@@ -5,8 +5,8 @@ import ./lily { Petal, petal_count }
 var chosen: Size = 0
 pub var pointed: List<Petal> = []
 
-pub live pinhole_index = @chosen % game.puzzle.pinholes.size
-pub live pinhole = game.puzzle.pinholes[@pinhole_index]
+pub live pinhole_index = @chosen % game.pinholes.size
+pub live pinhole = game.pinholes[@pinhole_index]
 pub live stack = game.lily.petals_at(@pinhole.spot)
 pub live lit = if @pointed.is_empty() { @stack } else { @pointed }
 
@@ -16,7 +16,7 @@ pub fn choose(index: Size) {
 }
 
 pub fn step(distance: Int) {
-  choose((@pinhole_index + distance).floor_mod(game.puzzle.pinholes.size))
+  choose((@pinhole_index + distance).floor_mod(game.pinholes.size))
 }
 
 pub fn point_at(petals: List<Petal>) { @pointed = petals }

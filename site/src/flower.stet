@@ -60,7 +60,7 @@ view Markings() {
       </Hinge>
     }
     for petal in petals { <Label petal={petal}/> }
-    for at, pinhole in game.puzzle.pinholes key at {
+    for at, pinhole in game.pinholes key at {
       <g
         class="pin"
         role="presentation"

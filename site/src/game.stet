@@ -34,8 +34,11 @@ pub var notice: Notice? = none
 pub var opened_waves: List<List<Petal>> = []
 
 pub live journal = @saved.value
-pub live puzzle = puzzle_for(@id.level, @id.number)
+
+// The puzzle has the answer in it, so the views get only the parts that a player may see.
+live puzzle = puzzle_for(@id.level, @id.number)
 pub live lily = @puzzle.lily
+pub live pinholes = @puzzle.pinholes
 
 pub live sheet =
   Sheet.of(@journal.entry(@id).marks.filter(it => @lily.overlaps(it.upper, it.lower)))

@@ -11,7 +11,7 @@ pub view PinholeList() {
   <section class="pinholes" aria-label="Pinholes">
     <h2>"Pinholes"</h2>
     <ol>
-      for at, pinhole in game.puzzle.pinholes key at {
+      for at, pinhole in game.pinholes key at {
         <li><Card index={at} pinhole={pinhole}/></li>
       }
     </ol>
