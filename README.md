@@ -88,7 +88,8 @@ plain.tests has a slow, plain version of the reasoning, for these tests to compa
   is compared with the plain version after each move. As these tests run, two tested claims check
   that the open petals match what the page says, though a long test only samples them (game.stet).
 
-Nothing checks how the style sheets look, such as that pink paper is pink, or the animation.
+A test checks that style.css gives each paper the color that it's called. Nothing else checks how
+the style sheets look, or the animation.
 
 ## Choices
 
