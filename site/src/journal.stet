@@ -51,6 +51,10 @@ pub fn Journal.replace_marks(edit self, id: LilyId, seen: [Pair], marks: [Pair])
   claim if before.marks != seen { identical(self, old self) }
   claim if before.marks == seen { @entry(id).marks == marks }
   claim @entry(id).has_bloomed == before.has_bloomed
+  claim every level: Level {
+    if level != id.level { @latest_at(level) == old @latest_at(level) }
+  }
+
   claim every other in old @entries {
     if other.id != id and (other.has_bloomed or other.marks.size > 0) { @entries.has(other) }
   }
