@@ -11,6 +11,19 @@ the lily. If you're right it opens layer by layer, and if not, a petal snags.
 
 It's written in Stet, whose pages are experimental. It has only been tried in Chromium.
 
+## Questions for the owner
+
+The brief doesn't settle these, and each is a way to lose a table.
+
+- **Should Clear ask first?** It doesn't, since Undo brings the table back. But Undo is emptied by
+  going to another lily or reloading, and then the table is gone.
+- **Should one damaged entry cost every table?** If any of the saved text can't be read, the page
+  starts empty without a word, and sets that text aside as `journal.unread`. The page never writes
+  such text itself. It could keep the entries that it can read, and say so.
+- **Must tables survive a browser that's killed?** They're in one slot of local storage, which can
+  lose the last minute then, or one of two saves that tabs make within a few milliseconds. Stet has
+  sturdier kinds of storage, but the tables that people have would need moving.
+
 ## Playing
 
 - Choose a pinhole to see its petals on the flower, in the table and from the side. Point at a
@@ -21,9 +34,10 @@ It's written in Stet, whose pages are experimental. It has only been tried in Ch
 - A pinhole gets a tick when its stack is finished and fits, and a cross when your table breaks it.
 - Hint names a wrong mark, or else the pinhole to look at, and explains the step if you ask.
 - Gentle, Tricky and Deep lilies have stacks of up to three, four and five petals. Each level has
-  9,999. The address names the lily, so you can send it to a friend, and the browser keeps your tables
-  and your place in each level.
-- The folded flower is drawn as your table has it, so it doesn't give the answer away.
+  9,999. The address names the lily, so you can send it to a friend, and the browser keeps your
+  tables and your place in each level.
+- The folded flower is drawn as your table has it, so it doesn't give the answer away. Only a pair
+  that has snagged is shown as it really lies, in front of the rest.
 
 ## What's proved
 
@@ -58,10 +72,10 @@ The files are in site/src. The proofs are about calls that return, so they don't
   is right, has a square, and isn't in your table yet. The stacks behind its explanation are just
   those that the named pinhole and your table allow, the true one is among them, and each has the
   pair that way up. Hints run out only when the table is full and right (hints.stet).
-- **Saving loses no work.** Saving one lily keeps the others' marks and blooms. New marks replace
-  only the table that you were looking at, and never one that has changed since. Saving at one level
-  keeps your place in the others (journal.stet). That's about the journal itself. What the page puts
-  in it, and reading and writing the browser's storage, are only tested.
+- **Saving keeps other work.** Saving one lily keeps the others' marks and blooms, and your place in
+  the other levels. New marks replace only the table that you were looking at, and never one that
+  has changed since (journal.stet). That's about the journal itself. What the page puts in it, and
+  reading and writing the browser's storage, are only tested.
 
 ## What's checked as it runs
 
@@ -83,6 +97,8 @@ plain.tests has a slow, plain version of the reasoning, for these tests to compa
 - That the flower, the side view and a hint's first words give nothing away. A view can't read the
   answer, since the compiler keeps the puzzle inside game.stet, but a hint holds its pair's answer
   before it's asked to show it.
+- That the keys can show all that pointing does, and that a tab plays as it would alone whatever
+  another does with other lilies.
 - All that the page draws and does, including passing the right lily and table to the rules, undo,
   links, saving and a second tab. Lilies of each level are filled in and floated, and random play
   is compared with the plain version after each move. As these tests run, two tested claims check
@@ -105,8 +121,9 @@ The brief leaves these open.
 - Links and saved tables name a lily by its level and number, so a change to the setter would change
   what they mean. Tests pin them.
 - If another tab changes this lily's table, that clears Undo and takes the lily out of the water.
-  What it does with other lilies disturbs nothing. A tab that was frozen finds out when it next
-  saves. If its lily's table has changed, that move is dropped, and it shows the newest table.
+  What it does with other lilies disturbs nothing. Chromium tells a frozen tab what it missed, and a
+  tab that isn't told finds out when it next saves. If its lily's table has changed, that move is
+  dropped, and it shows the newest table.
 
 ## Stet's parts
 
