@@ -11,28 +11,29 @@ the lily. If you're right it opens layer by layer, and if not, a petal snags.
 
 It's written in Stet, whose pages are experimental. It has only been tried in Chromium.
 
-## Questions for the owner
-
-The brief doesn't settle these, and each is a way to lose a table.
-
-- **Should Clear ask first?** It doesn't, since Undo brings the table back. But Undo is emptied by
-  going to another lily or reloading, and then the table is gone.
-- **Should one damaged entry cost every table?** If any of the saved text can't be read, the page
-  starts empty without a word, and sets that text aside as `journal.unread`. The page never writes
-  such text itself. It could keep the entries that it can read, and say so.
-- **Must tables survive a browser that's killed?** They're in one slot of local storage, which can
-  lose the last minute then, or one of two saves that tabs make within a few milliseconds. Stet has
-  sturdier kinds of storage, but the tables that people have would need moving.
-
 ## Playing
 
 - Choose a pinhole to see its petals on the flower, in the table and from the side. Point at a
   letter on the flower, or press R, to see a petal's reach. Point at a square of the table, or go to
   it with the arrows, to see where its two petals meet.
 - Press a square of the table when its row's petal lies over its column's, and press it again to
-  erase. What follows from your marks is penciled in, and counts as filled.
-- A pinhole gets a tick when its stack is finished and fits, and a cross when your table breaks it.
-- Hint names a wrong mark, or else the pinhole to look at, and explains the step if you ask.
+  erase.
+- In the side view, choose Strike or Put, and press a petal. A strike rules it out of that layer at
+  that pinhole, and it stays in sight until you press it again. A put strikes all the pinhole's
+  other petals from that layer, as one move.
+- The *stacks left* at a pinhole are the orders of its petals that go against neither your table nor
+  its strikes. Its facts play no part. A layer shows its struck petals, and those that are there in
+  some stack left.
+- What follows from your marks is penciled in, and so is a pair that lies the same way in all of a
+  pinhole's stacks left, until nothing more follows. Pencil counts as filled, and goes when you take
+  back what it rested on.
+- A move is refused if your marks would make a circle, or a pinhole would have no stack left. The
+  note names the circle or the pinhole, and you needn't scroll to see it.
+- A pinhole gets a cross when none of its stacks left fits its facts, and a tick when just one is
+  left and it fits. The list shows which pinholes have strikes.
+- Hint names a wrong mark, or else a wrong strike, or else the pinhole to look at, and explains the
+  step if you ask.
+- Undo, Redo, Clear, saving, a second tab and a float treat strikes as they do marks.
 - Gentle, Tricky and Deep lilies have stacks of up to three, four and five petals. Each level has
   9,999. The address names the lily, so you can send it to a friend, and the browser keeps your
   tables and your place in each level.
@@ -124,6 +125,18 @@ The brief leaves these open.
   What it does with other lilies disturbs nothing. Chromium tells a frozen tab what it missed, and a
   tab that isn't told finds out when it next saves. If its lily's table has changed, that move is
   dropped, and it shows the newest table.
+- Pressing a struck petal takes that one strike back, whether Strike or Put is chosen. A put that
+  has nothing left to strike isn't a move, so Undo gains no step.
+- If a strike leaves its own pinhole with no stack, that's the pinhole that the note names.
+
+The owner has settled these, and the levels' limits above.
+
+- Clear doesn't ask first, since Undo brings the table back. Going to another lily or reloading
+  empties Undo.
+- If any of the saved text can't be read, the page starts empty without a word, and sets that text
+  aside as `journal.unread`. The page never writes such text itself.
+- Tables are in one slot of local storage. That can lose the last minute if the browser is killed,
+  or one of two saves that tabs make within a few milliseconds.
 
 ## Stet's parts
 
