@@ -1,9 +1,10 @@
 // Solves a lily as a person would: look at one pinhole, cross out the stacks that break its facts
 // or what's already known, and note each pair that all the rest agree on.
 import ./facts { Pinhole }
-import ./lily { Lily, Pair, Petal }
+import ./lily { Lily, Pair, Petal, Spot }
 import ./order { Order }
 import ./stacking { Stacking }
+import ./strikes { Strike, is_struck }
 
 // The stacks that one pinhole's facts allow, each from the top down.
 pub type Reading { pub readonly stacks: List<List<Petal>> }
@@ -85,6 +86,14 @@ proof fn without_top(stack: [Petal], petals: [Petal], at: Size) {
   claim stack == [petals[at]] + stack[1..]
 }
 
+pub fn Reading.without_struck(self, spot: Spot, strikes: [Strike]) -> Reading {
+  claim every stack: List<Petal> {
+    result.stacks.has(stack) == (@stacks.has(stack) and not is_struck(stack, spot, strikes))
+  }
+
+  Reading { stacks: @stacks.filter(stack => not is_struck(stack, spot, strikes)) }
+}
+
 // The stacks that are still possible, given what's known from elsewhere.
 pub fn Reading.survivors(self, known: Order) -> List<List<Petal>> {
   claim every stack: List<Petal> {
@@ -150,19 +159,24 @@ pub fn Reading.findings(self, known: Order) -> List<Pair> {
   pairs.filter(pair => not known.has(pair) and stacks.all(stack => has_pair(stack, pair)))
 }
 
-// All that the pinholes show. One may have more to say after another has been read, so this goes
-// round until none does.
-pub fn deduce(readings: [Reading]) -> Order {
+// All that the pinholes add to `start`. One may have more to say after another has been read, so
+// this goes round until none does.
+pub fn deduce(readings: [Reading], start: Order = Order()) -> Order {
+  claim result.includes(start)
   claim every stacking: Stacking {
-    if every reading in readings { reading.is_true_of(stacking) } { result.is_true_of(stacking) }
+    if start.is_true_of(stacking) and readings.all(reading => reading.is_true_of(stacking)) {
+      result.is_true_of(stacking)
+    }
   }
 
   // Anyone who reads the pinholes until none has more to say, in any order, gets at least this far.
   claim every other: Order {
-    if every reading in readings { reading.is_spent(other) } { other.includes(result) }
+    if other.includes(start) and readings.all(reading => reading.is_spent(other)) {
+      other.includes(result)
+    }
   }
 
-  var known = Order()
+  var known = copy start
   loop {
     before = copy known
     for reading in readings {

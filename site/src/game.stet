@@ -6,7 +6,8 @@ import extra/undo
 import ./floating { float }
 import ./hints { Hint, Lead, next_hint }
 import ./journal { Entry, Journal, LilyId }
-import ./lily { Pair, Petal, petal_count }
+import ./lily { Pair, Petal, Spot, petal_count }
+import ./pencil { NoStack }
 import ./setter { Level, Number, puzzle_for }
 import ./sheet { Circle, Sheet }
 
@@ -16,6 +17,7 @@ const wave_time = 1s
 // What the page has to say about the player's last move.
 pub type Notice =
   | refused(Circle)
+  | mark_refused(NoStack)
   | hinted(Hint)
   | explained(Lead)
   | nothing_to_hint
@@ -41,7 +43,7 @@ pub live lily = @puzzle.lily
 pub live pinholes = @puzzle.pinholes
 
 pub live sheet =
-  Sheet.of(@journal.entry(@id).marks.filter(it => @lily.overlaps(it.upper, it.lower)))
+  Sheet.of(@lily, @journal.entry(@id).marks.filter(it => @lily.overlaps(it.upper, it.lower)), [])
 
 pub live pair_count = @lily.pairs().size
 pub live filled_count = @pair_count - @sheet.order.open_pairs(@lily).size
@@ -63,6 +65,11 @@ tested claim if @is_in_bloom {
 }
 
 tested claim @is_afloat or @opened_waves.is_empty()
+
+// Strikes are only ever at a pinhole's square, and so are the refusals and hints about them.
+pub fn pinhole_at(spot: Spot) -> Size {
+  @pinholes.find_where(pinhole => pinhole.spot == spot) else panic("no pinhole is there")
+}
 
 fn linked_lily() -> LilyId? {
   level = try Level.from_name(try router.query("level"))
@@ -104,9 +111,13 @@ pub fn toggle(pair: Pair) {
 }
 
 pub fn ink(pair: Pair) {
-  inked = @sheet.inked(pair) catch circle {
+  inked = @sheet.inked(pair) catch refusal {
     fold_up()
-    @notice = :refused(circle)
+    @notice = match refusal {
+      Circle(circle) => :refused(circle)
+      NoStack(stuck) => :mark_refused(stuck)
+    }
+
     return
   }
 

@@ -66,7 +66,7 @@ fn Model.follow_hint(edit self, tab: BrowserTab) {
     (upper, lower) = (spelled([wrong.upper]), spelled([wrong.lower]))
     expect text_of(tab, ".note p") == "Look again at {upper} over {lower}. That mark is wrong."
     _ = @press(tab, wrong)
-  } else if next_hint(@puzzle, Sheet.of(@marks)) is some(:lead(lead)) {
+  } else if next_hint(@puzzle, Sheet.of(@puzzle.lily, @marks, [])) is some(:lead(lead)) {
     tab.click("Show me how")
     @chosen = lead.pinhole
     @write(@marks + [lead.pair])

@@ -19,7 +19,7 @@ pub view PinholeList() {
 }
 
 view Card(index: Size, pinhole: Pinhole) {
-  live standing = game.sheet.standing(game.lily, pinhole)
+  live standing = game.sheet.standing(pinhole)
 
   <button
     class="plain pinhole {@standing.name}"
@@ -52,8 +52,8 @@ view Facts(pinhole: Pinhole) {
 }
 
 pub view CloseUp() {
-  live layers = game.sheet.layers(attention.stack)
-  live is_broken = game.sheet.standing(game.lily, attention.pinhole) == :broken
+  live layers = game.sheet.layers(attention.pinhole.spot)
+  live is_broken = game.sheet.standing(attention.pinhole) == :broken
 
   <div class="close-up" class.broken={@is_broken}>
     <header>

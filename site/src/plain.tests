@@ -1,7 +1,8 @@
 // A slow, plain version of the puzzle's reasoning, for tests to compare with. It's written from
 // README.md, and mustn't share code with Order, Sheet or the solver.
 import ./facts { Pinhole }
-import ./lily { Lily, Pair, Petal, petals }
+import ./lily { Lily, Pair, Petal, Spot, petals, spots }
+import ./strikes { Strike }
 
 // The marks, and all that follows from them.
 pub fn consequences(marks: [Pair]) -> Set<Pair> {
@@ -41,6 +42,40 @@ pub fn stacks_of(pierced: [Petal], known: Set<Pair>) -> List<List<Petal>> {
 
 pub fn allowed_stacks(lily: Lily, pinhole: Pinhole, known: Set<Pair>) -> List<List<Petal>> {
   stacks_of(lily.petals_at(pinhole.spot), known).filter(stack => pinhole.allows(lily, stack))
+}
+
+// The orders of a spot's petals that go against neither the table nor its strikes.
+pub fn stacks_left(
+  lily: Lily,
+  spot: Spot,
+  strikes: [Strike],
+  known: Set<Pair>,
+) -> List<List<Petal>> {
+  stacks_of(lily.petals_at(spot), known).filter(stack => {
+    strikes.all(strike => strike.spot != spot or stack[strike.layer] != strike.petal)
+  })
+}
+
+// For each layer, the petals that are there in one of these stacks.
+pub fn layers_of(stacks: [List<Petal>]) -> List<List<Petal>> {
+  List.filled_by(stacks[0].size, at => petals.filter(it => stacks.any(stack => stack[at] == it)))
+}
+
+// The marks and all the pencil, or none if they go round in a circle or a square has no stack left.
+pub fn table_for(lily: Lily, marks: [Pair], strikes: [Strike]) -> Set<Pair>? {
+  var known = consequences(marks)
+  loop {
+    var found = known.keys()
+    if found.any(pair => pair.upper == pair.lower) { return none }
+    for spot in spots {
+      stacks = stacks_left(lily, spot, strikes, known)
+      if stacks.is_empty() { return none }
+      found.append(agreed_pairs(stacks))
+    }
+
+    if found.all(pair => known.has(pair)) { return known }
+    known = consequences(found)
+  }
 }
 
 // The pairs that all of these stacks have.

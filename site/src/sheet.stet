@@ -1,27 +1,53 @@
-// The player's table. They ink some pairs, and whatever follows from those is penciled in for them.
-import ./deduction { Reading, agrees, fits }
+// The player's table and side views. They ink some pairs and strike some petals, and whatever
+// follows from those is penciled in for them.
+import ./deduction { fits }
 import ./facts { Pinhole }
-import ./lily { Lily, Pair, Petal }
+import ./lily { Lily, Pair, Petal, Spot }
 import ./order { Order }
+import ./pencil { NoStack, is_left, penciled, unstruck }
 import ./stacking { Stacking }
+import ./strikes { Strike }
 
-pub type Sheet { pub readonly marks: List<Pair>, pub readonly order: Order }
+pub type Sheet {
+  pub readonly lily: Lily,
+  pub readonly marks: List<Pair>,
+  pub readonly strikes: List<Strike>,
+  pub readonly order: Order,
+}
   claim every mark in @marks { @order.has(mark) }
-  // If the ink is right, so is the pencil.
+  // If the marks and strikes are right, so is the pencil.
   claim every stacking: Stacking {
-    if @marks.all(mark => stacking.has(mark)) { @order.is_true_of(stacking) }
+    if are_right(@lily, @marks, @strikes, stacking) { @order.is_true_of(stacking) }
   }
+
+// Whether a lily that's folded this way has all of these marks, and goes against no strike.
+pub spec fn are_right(lily: Lily, marks: [Pair], strikes: [Strike], stacking: Stacking) -> Bool {
+  marks.all(mark => stacking.has(mark)) and not strikes.any(it => it.is_wrong(lily, stacking))
+}
 
 // Each petal would lie over the next, and the last is the first again.
 pub data Circle { petals: List<Petal> }
 
-// Leaves out any mark that would close a circle, since saved marks can't be trusted.
-pub fn Sheet.of(marks: [Pair]) -> Sheet {
+// What's saved can't be trusted. So this leaves out any mark that would close a circle, and the
+// strikes of any pinhole that would have no stack left.
+pub fn Sheet.of(lily: Lily, marks: [Pair], strikes: [Strike]) -> Sheet {
+  claim result.lily == lily
   claim every mark in result.marks { marks.has(mark) }
+  claim every strike in result.strikes { strikes.has(strike) }
   claim every order: Order {
     if marks.all(mark => order.has(mark)) { result.marks == marks }
   }
 
+  (kept, inked) = without_circles(marks)
+  order = penciled(lily, strikes, inked) catch stuck {
+    return Sheet.of(lily, marks, strikes.filter(strike => strike.spot != stuck.spot))
+  }
+
+  Sheet { lily, marks: kept, strikes, order }
+}
+
+// The marks that close no circle, and what follows from them alone.
+fn without_circles(marks: [Pair]) -> (List<Pair>, Order) {
   var kept = List<Pair>(), known = Order()
   for at, mark in marks {
     invariant every order: Order {
@@ -31,32 +57,59 @@ pub fn Sheet.of(marks: [Pair]) -> Sheet {
     if known.add(mark) { kept.push(mark) }
   }
 
-  Sheet { marks: kept, order: known }
+  (kept, known)
 }
 
 pub fn Sheet.without(self, pair: Pair) -> Sheet {
+  claim result.lily == @lily and result.strikes == @strikes
   claim result.marks == @marks.filter(mark => mark != pair)
 
-  Sheet.of(@marks.filter(mark => mark != pair))
+  Sheet.of(@lily, @marks.filter(mark => mark != pair), @strikes)
+}
+
+pub fn Sheet.without_strike(self, strike: Strike) -> Sheet {
+  claim result.lily == @lily and result.marks == @marks
+  claim result.strikes == @strikes.filter(other => other != strike)
+
+  Sheet.of(@lily, @marks, @strikes.filter(other => other != strike))
 }
 
 // Inks a pair, in place of its opposite if that was inked.
-pub fn Sheet.inked(self, pair: Pair) -> Sheet fails Circle {
+pub fn Sheet.inked(self, pair: Pair) -> Sheet fails Circle | NoStack {
   spec others = @marks.filter(mark => mark != pair.flipped())
-  claim if succeeds { result.marks == others + [pair] }
+  claim if succeeds {
+    result.lily == @lily and result.marks == others + [pair] and result.strikes == @strikes
+  }
 
-  // A mark is never refused if some way of folding the lily has it along with the others.
+  // A mark is never refused if some way of folding the lily has it along with the rest.
   claim every stacking: Stacking {
-    if stacking.has(pair) and others.all(mark => stacking.has(mark)) { succeeds }
+    if stacking.has(pair) and are_right(@lily, others, @strikes, stacking) { succeeds }
   }
 
-  rest = @without(pair.flipped())
-  var order = copy rest.order
-  if not order.add(pair) {
-    fail Circle { petals: [pair.upper] + rest.chain(pair.flipped()) }
+  (rest, from_rest) = without_circles(@marks.filter(mark => mark != pair.flipped()))
+  var inked = copy from_rest
+  if not inked.add(pair) {
+    fail Circle { petals: [pair.upper] + @without(pair.flipped()).chain(pair.flipped()) }
   }
 
-  Sheet { marks: rest.marks + [pair], order }
+  Sheet { ..self, marks: rest + [pair], order: penciled(@lily, @strikes, inked) }
+}
+
+// Adds those of the strikes that aren't there yet, or else none of them.
+pub fn Sheet.struck(self, added: [Strike]) -> Sheet fails NoStack {
+  claim if succeeds { result.lily == @lily and result.marks == @marks }
+  claim if succeeds {
+    result.strikes == @strikes + added.filter(it => not @strikes.has(it))
+  }
+
+  // Strikes are never refused if some way of folding the lily allows them along with the rest.
+  claim every stacking: Stacking {
+    if are_right(@lily, @marks, @strikes + added, stacking) { succeeds }
+  }
+
+  // By starting from the table as it stands, a strike that empties its own pinhole names that one.
+  strikes = @strikes + added.filter(it => not @strikes.has(it))
+  Sheet { ..self, strikes, order: penciled(@lily, strikes, @order) }
 }
 
 // The shortest run of inked marks that leads down from one petal to the other, or [] if none does.
@@ -74,55 +127,46 @@ pub fn Sheet.chain(self, pair: Pair) -> List<Petal> {
   []
 }
 
-// For each layer of a stack, from the top down, the petals that this table still allows there.
-pub fn Sheet.layers(self, stack: [Petal]) -> List<List<Petal>> {
-  claim result.size == stack.size
+pub fn Sheet.stacks_left(self, spot: Spot) -> List<List<Petal>> {
+  claim every stack: List<Petal> {
+    result.has(stack) == is_left(stack, @lily, spot, @strikes, @order)
+  }
 
-  // No petal is missing from a layer that it could be in.
-  claim every ordered: List<Petal> {
-    if is_permutation(ordered, stack) and agrees(ordered, @order) {
-      every at, petal in ordered { result[at].has(petal) }
-    }
-  } by {
-    prove every at in 0..ordered.size { result[at].has(ordered[at]) } by {
-      leaves_room(@order, stack, ordered, at)
+  unstruck(@lily, spot, @strikes).survivors(@order)
+}
+
+// For each layer at a spot, from the top down, the petals that are there in some stack left.
+pub fn Sheet.layers(self, spot: Spot) -> List<List<Petal>> {
+  claim result.size == @lily.petals_at(spot).size
+  claim every at in 0..result.size {
+    every petal: Petal {
+      result[at].has(petal) == any stack: List<Petal> {
+        is_left(stack, @lily, spot, @strikes, @order) and stack[at] == petal
+      }
     }
   }
 
-  List.filled_by(stack.size, at => stack.filter(petal => {
-    above = stack.count(other => @order.is_over(other, petal))
-    below = stack.count(other => @order.is_over(petal, other))
-    above <= at < stack.size - below
-  }))
+  pierced = @lily.petals_at(spot)
+  stacks = @stacks_left(spot)
+  List.filled_by(pierced.size, at => pierced.filter(it => stacks.any(stack => stack[at] == it)))
 }
 
-// Those known to be over a petal all come before it, and those known to be under it come after.
-proof fn leaves_room(order: Order, stack: [Petal], ordered: [Petal], at: Size) {
-  require is_permutation(ordered, stack) and agrees(ordered, order) and at < ordered.size
-  claim stack.count(other => order.is_over(other, ordered[at])) <= at
-  claim stack.count(other => order.is_over(ordered[at], other)) < stack.size - at
-
-  prove ordered == ordered[..at] + ordered[at..]
-
-  count_join(ordered[..at], ordered[at..], other => order.is_over(other, ordered[at]))
-  count_join(ordered[..at + 1], ordered[at + 1..], other => order.is_over(ordered[at], other))
-  count_range(ordered[..at + 1], other => order.is_over(ordered[at], other))
-}
-
-// A pinhole is met once its whole stack is in an order that fits, and broken once none can.
+// A pinhole is met once just one stack is left and it fits, and broken once none that's left does.
 pub type Standing = open | met | broken
 
-pub fn Sheet.standing(self, lily: Lily, pinhole: Pinhole) -> Standing {
-  claim (result != :broken)
-    == any stack: List<Petal> { fits(stack, lily, pinhole) and agrees(stack, @order) }
+pub fn Sheet.standing(self, pinhole: Pinhole) -> Standing {
+  claim (result != :broken) == any stack: List<Petal> {
+    fits(stack, @lily, pinhole) and is_left(stack, @lily, pinhole.spot, @strikes, @order)
+  }
 
-  // A table that's right so far never gets a cross.
+  // Work that's right so far never gets a cross.
   claim every stacking: Stacking {
-    if pinhole.is_true_of(lily, stacking) and @marks.all(mark => stacking.has(mark)) {
+    if pinhole.is_true_of(@lily, stacking) and are_right(@lily, @marks, @strikes, stacking) {
       result != :broken
     }
   }
 
-  if Reading(lily, pinhole).survivors(@order).is_empty() { return :broken }
-  if @layers(lily.petals_at(pinhole.spot)).all(layer => layer.size == 1) { :met } else { :open }
+  stacks = @stacks_left(pinhole.spot)
+  fitting = stacks.first_where(stack => pinhole.allows(@lily, stack)) else return :broken
+  if stacks.all(stack => stack == fitting) { :met } else { :open }
 }

@@ -45,6 +45,10 @@ pub fn listed(petals: [Petal]) -> Text {
 
 pub fn chained(petals: [Petal]) -> Text { petals.map(petal => "{letter(petal)}").join(" over ") }
 
+pub fn no_stack(pinhole: Size) -> Text {
+  "That would leave no way to stack pinhole {pinhole + 1}. Take back a strike or a mark first."
+}
+
 pub fn reasoning(lead: Lead) -> Text {
   shown_count = min(lead.stacks.size, max_stacks_shown)
   stacks =

@@ -7,7 +7,7 @@ import ./hints { Hint }
 import ./lily { letter }
 import ./pair_table { PairTable }
 import ./picker
-import ./wording { chained, listed, reasoning }
+import ./wording { chained, listed, no_stack, reasoning }
 
 pub view Worksheet() {
   <section aria-label="Your table">
@@ -52,7 +52,11 @@ pub view Worksheet() {
         <button class="primary" on.click={picker.skip_by(1)}>"Try another"</button>
       }
     </div>
-    <div class="note" class.trouble={game.notice is some(:refused(_) | :snagged(_))} role="status">
+    <div
+      class="note"
+      class.trouble={game.notice is some(:refused(_) | :mark_refused(_) | :snagged(_))}
+      role="status"
+    >
       <Note/>
     </div>
   </section>
@@ -92,6 +96,7 @@ view Note() {
     some(:refused(circle)) => <p>
       "That would make a circle: {chained(circle.petals)}. Erase one of those marks first."
     </p>
+    some(:mark_refused(stuck)) => <p>{no_stack(game.pinhole_at(stuck.spot))}</p>
     some(:hinted(hint)) => <HintNote hint={hint}/>
     some(:explained(lead)) => <p>{reasoning(lead)}</p>
     some(:nothing_to_hint) => <p>"There’s nothing left to find. Float the lily!"</p>

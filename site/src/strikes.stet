@@ -1,0 +1,33 @@
+// What the player can write in the side view: that a petal isn't in some layer of a pinhole's
+// stack.
+import ./lily { Lily, Petal, Spot }
+import ./stacking { Stacking }
+
+// A pinhole is known by its square. Layers are counted from 0 at the top.
+pub data Strike { spot: Spot, layer: Size, petal: Petal }
+
+// Whether the petal really is in that layer.
+pub fn Strike.is_wrong(self, lily: Lily, stacking: Stacking) -> Bool {
+  stacking.stack_at(lily, @spot).get(@layer) == @petal
+}
+
+// Whether a stack at this spot has a petal in a layer that it's struck from there.
+pub fn is_struck(stack: [Petal], spot: Spot, strikes: [Strike]) -> Bool {
+  claim result == any at, petal in stack { strikes.has(Strike { spot, layer: at, petal }) }
+
+  strikes.any(strike => strike.spot == spot and stack.get(strike.layer) == strike.petal)
+}
+
+// To put a petal in a layer is to strike all the others from it.
+pub fn strikes_to_put(lily: Lily, spot: Spot, layer: Size, petal: Petal) -> List<Strike> {
+  claim every strike: Strike {
+    result.has(strike)
+      == (strike.spot == spot
+        and strike.layer == layer
+        and strike.petal != petal
+        and lily.covers(strike.petal, spot))
+  }
+
+  others = lily.petals_at(spot).filter(other => other != petal)
+  others.map(other => Strike { spot, layer, petal: other })
+}
