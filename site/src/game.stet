@@ -71,6 +71,10 @@ pub fn pinhole_at(spot: Spot) -> Size {
   @pinholes.find_where(pinhole => pinhole.spot == spot) else panic("no pinhole is there")
 }
 
+pub fn has_strikes(pinhole: Size) -> Bool {
+  @sheet.strikes.any(strike => strike.spot == @pinholes[pinhole].spot)
+}
+
 fn linked_lily() -> LilyId? {
   level = try Level.from_name(try router.query("level"))
   number = try (try router.query("lily")).to_int()

@@ -1,21 +1,30 @@
 // The next step for a player who's stuck.
-import ./deduction { Reading, agrees, fits, lies_in }
+import ./deduction { Reading, fits, lies_in }
 import ./lily { Pair, Petal }
+import ./pencil { is_left }
 import ./puzzle { Puzzle, is_stuck }
-import ./sheet { Sheet }
+import ./sheet { Sheet, are_right }
+import ./strikes { Strike }
 
-// A pair that a pinhole settles, and the stacks there that fit both its facts and the table.
+// A pair that a pinhole settles, and the stacks left there that fit its facts.
 pub data Lead { pinhole: Size, pair: Pair, stacks: List<List<Petal>> }
-pub type Hint = mistake(Pair) | lead(Lead)
+pub type Hint = mistake(Pair) | wrong_strike(Strike) | lead(Lead)
 
-// All that a hint's explanation says: these are the only stacks that the named pinhole and the
-// table allow, and each has the pair this way up.
+// All that a hint's explanation says: these are the only stacks that the named pinhole, its strikes
+// and the table allow, and each has the pair this way up.
 spec fn Lead.is_explained(self, puzzle: Puzzle, sheet: Sheet) -> Bool {
   @pinhole < puzzle.pinholes.size
     and @stacks.all(stack => lies_in(@pair, stack))
     and every stack: List<Petal> {
       @stacks.has(stack)
-        == (fits(stack, puzzle.lily, puzzle.pinholes[@pinhole]) and agrees(stack, sheet.order))
+        == (fits(stack, puzzle.lily, puzzle.pinholes[@pinhole])
+          and is_left(
+            stack,
+            puzzle.lily,
+            puzzle.pinholes[@pinhole].spot,
+            sheet.strikes,
+            sheet.order,
+          ))
     }
 }
 
@@ -31,8 +40,15 @@ spec fn Lead.is_helpful(self, puzzle: Puzzle, sheet: Sheet) -> Bool {
 
 // Mistakes come first, since nothing that's built on one can be trusted.
 pub fn next_hint(puzzle: Puzzle, sheet: Sheet) -> Hint? {
+  require sheet.lily == puzzle.lily
   claim if result is some(:mistake(pair)) { sheet.marks.has(pair) and not puzzle.answer.has(pair) }
   claim (result is some(:mistake(_))) == any mark in sheet.marks { not puzzle.answer.has(mark) }
+  claim if result is some(:wrong_strike(strike)) {
+    sheet.strikes.has(strike) and strike.is_wrong(puzzle.lily, puzzle.answer)
+  }
+
+  claim (result is some(:mistake(_) | :wrong_strike(_)))
+    == not are_right(puzzle.lily, sheet.marks, sheet.strikes, puzzle.answer)
   claim if result is some(:lead(lead)) {
     lead.is_explained(puzzle, sheet) and lead.is_helpful(puzzle, sheet)
   }
@@ -46,6 +62,11 @@ pub fn next_hint(puzzle: Puzzle, sheet: Sheet) -> Hint? {
 
   if sheet.marks.first_where(mark => not puzzle.answer.has(mark)) is some(wrong) {
     return :mistake(wrong)
+  }
+
+  if sheet.strikes.first_where(strike => strike.is_wrong(puzzle.lily, puzzle.answer))
+      is some(wrong) {
+    return :wrong_strike(wrong)
   }
 
   var leads = List<Lead>()
@@ -64,19 +85,21 @@ pub fn next_hint(puzzle: Puzzle, sheet: Sheet) -> Hint? {
 }
 
 fn lead_at(at: Size, puzzle: Puzzle, sheet: Sheet) -> Lead? {
-  proved require at < puzzle.pinholes.size and sheet.order.is_true_of(puzzle.answer)
+  proved require at < puzzle.pinholes.size and sheet.lily == puzzle.lily
+  proved require are_right(puzzle.lily, sheet.marks, sheet.strikes, puzzle.answer)
   claim if result is some(lead) { lead.is_explained(puzzle, sheet) }
   claim if result is some(lead) { lead.is_helpful(puzzle, sheet) }
   claim if result is none {
     Reading(puzzle.lily, puzzle.pinholes[at]).is_spent(sheet.order)
   }
 
-  reading = Reading(puzzle.lily, puzzle.pinholes[at])
+  pinhole = puzzle.pinholes[at]
+  reading = Reading(puzzle.lily, pinhole).without_struck(pinhole.spot, sheet.strikes)
   pair = try reading.findings(sheet.order).first()
-  spec true_stack = puzzle.answer.stack_at(puzzle.lily, puzzle.pinholes[at].spot)
+  spec true_stack = puzzle.answer.stack_at(puzzle.lily, pinhole.spot)
   prove lies_in(pair, true_stack)
   prove true_stack.has(pair.upper) and true_stack.has(pair.lower)
-  prove puzzle.lily.covers(pair.upper, puzzle.pinholes[at].spot)
-  prove puzzle.lily.covers(pair.lower, puzzle.pinholes[at].spot)
+  prove puzzle.lily.covers(pair.upper, pinhole.spot)
+  prove puzzle.lily.covers(pair.lower, pinhole.spot)
   Lead { pinhole: at, pair, stacks: reading.survivors(sheet.order) }
 }

@@ -1,5 +1,8 @@
+import random
+
 import ./floating { float }
-import ./plain { agreed_pairs, allowed_stacks, consequences }
+import ./plain { agreed_pairs, allowed_stacks, consequences, stacks_left, table_for }
+import ./samples { pair, pairs }
 import ./setter { Level, Number, puzzle_for }
 
 test "hints alone solve any lily, with no guessing" (level: Level, number: Number, guess: Pair) {
@@ -9,6 +12,7 @@ test "hints alone solve any lily, with no guessing" (level: Level, number: Numbe
   while next_hint(puzzle, sheet) is some(hint) {
     sheet = match hint {
       :mistake(pair) => sheet.without(pair)
+      :wrong_strike(strike) => sheet.without_strike(strike)
       :lead(lead) => sheet.inked(lead.pair)
     }
   }
@@ -37,4 +41,50 @@ test "each hint lists its stacks once, and no step has fewer" (level: Level, num
   }
 
   expect not marks.is_empty()
+}
+
+test "a wrong mark comes before a wrong strike, and that before a pair" {
+  puzzle = puzzle_for(:gentle, 1)
+
+  // I is on top at pinhole 1, so it's right to strike it only from the bottom.
+  right = Strike { spot: puzzle.pinholes[0].spot, layer: 1, petal: 8 }
+  wrong = Strike { ..right, layer: 0 }
+  expect next_hint(puzzle, Sheet.of(puzzle.lily, pairs("LA"), [wrong])) == :mistake(pair("LA"))
+  expect next_hint(puzzle, Sheet.of(puzzle.lily, pairs("AL"), [wrong])) == :wrong_strike(wrong)
+  expect next_hint(puzzle, Sheet.of(puzzle.lily, pairs("AL"), [right])) is some(:lead(_))
+}
+
+test "hints take back just the wrong strikes, and reason from the rest to a full table" {
+  set_time_limit(120s)
+  (level, number) = (each(Level.all), each(1..=8))
+  puzzle = puzzle_for(level, number)
+  lily = puzzle.lily
+  var rng = random.new(number), sheet = Sheet.of(lily, [], []), right = List<Strike>()
+  for pinhole in puzzle.pinholes + puzzle.pinholes {
+    stack = puzzle.answer.stack_at(lily, pinhole.spot)
+    (layer, true_layer) = (rng.below(stack.size), rng.below(stack.size))
+    strike = Strike { spot: pinhole.spot, layer, petal: stack[true_layer] }
+    sheet = sheet.struck([strike]) catch _ { continue }
+    if layer != true_layer and not right.has(strike) { right.push(strike) }
+  }
+
+  while next_hint(puzzle, sheet) is some(:wrong_strike(wrong)) {
+    sheet = sheet.without_strike(wrong)
+  }
+
+  expect sheet.strikes == right
+  while next_hint(puzzle, sheet) is some(:lead(lead)) {
+    known = table_for(lily, sheet.marks, right) else panic("right work was refused")
+    allowed = puzzle.pinholes.map(pinhole => {
+      stacks_left(lily, pinhole.spot, right, known).filter(stack => pinhole.allows(lily, stack))
+    })
+
+    steps = allowed.filter(stacks => agreed_pairs(stacks).any(it => not known.has(it)))
+    expect lead.stacks == allowed[lead.pinhole]
+    expect lead.stacks.size == steps.map(stacks => stacks.size).min()
+    sheet = sheet.inked(lead.pair)
+  }
+
+  expect float(puzzle.answer.pairs(lily), sheet.order).snag is none
+  expect puzzle.pinholes.all(pinhole => sheet.standing(pinhole) == :met)
 }

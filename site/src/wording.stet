@@ -49,7 +49,7 @@ pub fn no_stack(pinhole: Size) -> Text {
   "That would leave no way to stack pinhole {pinhole + 1}. Take back a strike or a mark first."
 }
 
-pub fn reasoning(lead: Lead) -> Text {
+pub fn reasoning(lead: Lead, has_strikes: Bool) -> Text {
   shown_count = min(lead.stacks.size, max_stacks_shown)
   stacks =
     lead.stacks[..shown_count].map(stack => stack.map(it => "{letter(it)}").join("")).join(", ")
@@ -59,8 +59,8 @@ pub fn reasoning(lead: Lead) -> Text {
     ""
   }
 
-  opening =
-    "From the top down, pinhole {lead.pinhole + 1} and your table allow only {stacks}{more}."
+  yours = if has_strikes { ", its strikes and your table" } else { " and your table" }
+  opening = "From the top down, pinhole {lead.pinhole + 1}{yours} allow only {stacks}{more}."
   outcome = "{letter(lead.pair.upper)} lies over {letter(lead.pair.lower)}."
   if lead.stacks.size == 1 { "{opening} So {outcome}" } else { "{opening} In each, {outcome}" }
 }

@@ -7,7 +7,7 @@ import ./hints { Hint }
 import ./lily { letter }
 import ./pair_table { PairTable }
 import ./picker
-import ./wording { chained, listed, no_stack, reasoning }
+import ./wording { chained, layer_name, listed, no_stack, reasoning }
 
 pub view Worksheet() {
   <section aria-label="Your table">
@@ -98,7 +98,7 @@ view Note() {
     </p>
     some(:mark_refused(stuck)) => <p>{no_stack(game.pinhole_at(stuck.spot))}</p>
     some(:hinted(hint)) => <HintNote hint={hint}/>
-    some(:explained(lead)) => <p>{reasoning(lead)}</p>
+    some(:explained(lead)) => <p>{reasoning(lead, game.has_strikes(lead.pinhole))}</p>
     some(:nothing_to_hint) => <p>"There’s nothing left to find. Float the lily!"</p>
     some(:floating) => <p>"The paper is taking up water…"</p>
     some(:snagged(pair)) => <p>
@@ -122,9 +122,16 @@ view HintNote(hint: Hint) {
     :mistake(pair) => <p>
       "Look again at {chained([pair.upper, pair.lower])}. That mark is wrong."
     </p>
-    :lead(lead) => {
+    :wrong_strike(strike) => {
+      layer = layer_name(strike.layer, game.lily.petals_at(strike.spot).size)
       <p>
-        "Pinhole {lead.pinhole + 1} settles {listed([lead.pair.upper, lead.pair.lower].sorted())}, given what’s in your table. "
+        "Look again at pinhole {game.pinhole_at(strike.spot) + 1}. You’ve struck {letter(strike.petal)} from the {layer} layer, and that strike is wrong."
+      </p>
+    }
+    :lead(lead) => {
+      given = if game.has_strikes(lead.pinhole) { "its strikes and " } else { "" }
+      <p>
+        "Pinhole {lead.pinhole + 1} settles {listed([lead.pair.upper, lead.pair.lower].sorted())}, given {given}what’s in your table. "
         <button class="link" on.click={game.follow(lead)}>"Show me how"</button>
       </p>
     }
@@ -134,4 +141,7 @@ view HintNote(hint: Hint) {
 pub fn show_hint() {
   game.ask_for_hint()
   if game.notice is some(:hinted(:lead(lead))) { attention.choose(lead.pinhole) }
+  if game.notice is some(:hinted(:wrong_strike(strike))) {
+    attention.choose(game.pinhole_at(strike.spot))
+  }
 }
