@@ -5,11 +5,12 @@ import extra/undo
 
 import ./floating { float }
 import ./hints { Hint, Lead, next_hint }
-import ./journal { Entry, Journal, LilyId }
+import ./journal { Entry, Journal, LilyId, Work }
 import ./lily { Pair, Petal, Spot, petal_count }
 import ./pencil { NoStack }
 import ./setter { Level, Number, puzzle_for }
 import ./sheet { Circle, Sheet }
+import ./strikes { Strike }
 
 const soaking_time = 1500ms
 const wave_time = 1s
@@ -29,9 +30,9 @@ live saved = storage.slot("journal", Journal {}, on.outside_change: catch_up())
 
 pub var id = linked_lily() else @saved.value.latest()
 
-// The saved marks that Undo, the note and the float are about.
-var seen_marks = @saved.value.entry(@id).marks
-pub var history = undo.History<List<Pair>>.new()
+// The saved marks and strikes that Undo, the note and the float are about.
+var seen_work = @saved.value.entry(@id).work()
+pub var history = undo.History<Work>.new()
 pub var notice: Notice? = none
 pub var opened_waves: List<List<Petal>> = []
 
@@ -42,8 +43,12 @@ live puzzle = puzzle_for(@id.level, @id.number)
 pub live lily = @puzzle.lily
 pub live pinholes = @puzzle.pinholes
 
-pub live sheet =
-  Sheet.of(@lily, @journal.entry(@id).marks.filter(it => @lily.overlaps(it.upper, it.lower)), [])
+// A mark or a strike that was saved with no place on the page couldn't be taken back.
+pub live sheet = Sheet.of(
+  @lily,
+  @journal.entry(@id).marks.filter(it => @lily.overlaps(it.upper, it.lower)),
+  @journal.entry(@id).strikes.filter(it => is_in_a_side_view(it)),
+)
 
 pub live pair_count = @lily.pairs().size
 pub live filled_count = @pair_count - @sheet.order.open_pairs(@lily).size
@@ -75,6 +80,13 @@ pub fn has_strikes(pinhole: Size) -> Bool {
   @sheet.strikes.any(strike => strike.spot == @pinholes[pinhole].spot)
 }
 
+fn is_in_a_side_view(strike: Strike) -> Bool {
+  pierced = @lily.petals_at(strike.spot)
+  @pinholes.any(pinhole => pinhole.spot == strike.spot)
+    and pierced.has(strike.petal)
+    and strike.layer < pierced.size
+}
+
 fn linked_lily() -> LilyId? {
   level = try Level.from_name(try router.query("level"))
   number = try (try router.query("lily")).to_int()
@@ -99,19 +111,19 @@ pub fn open(chosen: LilyId) {
   start_afresh()
 }
 
-// Another tab has saved something, which matters only if it has changed this lily's table.
+// Another tab has saved something, which matters only if it has changed this lily's work.
 fn catch_up() {
-  if @journal.entry(@id).marks != @seen_marks { start_afresh() }
+  if @journal.entry(@id).work() != @seen_work { start_afresh() }
 }
 
 fn start_afresh() {
-  @seen_marks = @journal.entry(@id).marks
+  @seen_work = @journal.entry(@id).work()
   @history.clear()
   fold_up()
 }
 
 pub fn toggle(pair: Pair) {
-  if @sheet.marks.has(pair) { write(@sheet.without(pair).marks) } else { ink(pair) }
+  if @sheet.marks.has(pair) { write(work_on(@sheet.without(pair))) } else { ink(pair) }
 }
 
 pub fn ink(pair: Pair) {
@@ -125,30 +137,32 @@ pub fn ink(pair: Pair) {
     return
   }
 
-  write(inked.marks)
+  write(work_on(inked))
 }
 
-pub fn clear() { write([]) }
+pub fn clear() { write(Work {}) }
 
 pub fn step_back() {
-  var restored = copy @sheet.marks
-  if @history.undo(edit restored) { set_marks(restored) }
+  var restored = work_on(@sheet)
+  if @history.undo(edit restored) { set_work(restored) }
 }
 
 pub fn step_forward() {
-  var restored = copy @sheet.marks
-  if @history.redo(edit restored) { set_marks(restored) }
+  var restored = work_on(@sheet)
+  if @history.redo(edit restored) { set_work(restored) }
 }
 
-fn write(new_marks: List<Pair>) {
-  @history.record(@sheet.marks)
-  set_marks(new_marks)
+fn work_on(written: Sheet) -> Work { Work { marks: written.marks, strikes: written.strikes } }
+
+fn write(work: Work) {
+  @history.record(work_on(@sheet))
+  set_work(work)
 }
 
-fn set_marks(new_marks: List<Pair>) {
-  (current, seen) = (@id, @seen_marks)
-  @saved.change(it => it.replace_marks(current, seen, new_marks))
-  @seen_marks = @journal.entry(@id).marks
+fn set_work(work: Work) {
+  (current, seen) = (@id, @seen_work)
+  @saved.change(it => it.replace_work(current, seen, work))
+  @seen_work = @journal.entry(@id).work()
   fold_up()
 }
 

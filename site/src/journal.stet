@@ -3,9 +3,19 @@ import json { Json }
 
 import ./lily { Pair }
 import ./setter { Level, Number }
+import ./strikes { Strike }
 
 pub data LilyId { level: Level = :gentle, number: Number = 1 }
-pub data Entry { id: LilyId, marks: List<Pair> = [], has_bloomed: Bool = false }
+
+pub data Entry {
+  id: LilyId,
+  marks: List<Pair> = [],
+  strikes: List<Strike> = [],
+  has_bloomed: Bool = false,
+}
+
+// All that the player has written about one lily.
+pub data Work { marks: List<Pair> = [], strikes: List<Strike> = [] }
 
 // The lily that was played most recently is last.
 pub data Journal { entries: List<Entry> = [] }
@@ -13,6 +23,10 @@ pub data Journal { entries: List<Entry> = [] }
 pub LilyId is Json
 pub Entry is Json
 pub Journal is Json
+
+pub fn Entry.work(self) -> Work { Work { marks: @marks, strikes: @strikes } }
+
+spec fn Entry.is_played(self) -> Bool { @has_bloomed or @marks.size > 0 or @strikes.size > 0 }
 
 pub fn Journal.entry(self, id: LilyId) -> Entry {
   claim result.id == id
@@ -33,7 +47,7 @@ pub fn Journal.put(edit self, entry: Entry) {
 
   // Playing one lily never loses the work on another.
   claim every other in old @entries {
-    if other.id != entry.id and (other.has_bloomed or other.marks.size > 0) { @entries.has(other) }
+    if other.id != entry.id and other.is_played() { @entries.has(other) }
   }
 
   // A blank entry only marks its level's place, so it goes once that place moves.
@@ -44,23 +58,29 @@ pub fn Journal.put(edit self, entry: Entry) {
   @entries.push(entry)
 }
 
-// `seen` has the marks that the player was looking at. If another tab has changed them since, this
-// does nothing, so that its work isn't lost.
-pub fn Journal.replace_marks(edit self, id: LilyId, seen: [Pair], marks: [Pair]) {
+// `seen` is what the player was looking at. If another tab has changed it since, this does nothing,
+// so that its work isn't lost.
+pub fn Journal.replace_work(edit self, id: LilyId, seen: Work, work: Work) {
   spec before = old @entry(id)
-  claim if before.marks != seen { identical(self, old self) }
-  claim if before.marks == seen { @entry(id).marks == marks }
+  spec is_as_seen = before.marks == seen.marks and before.strikes == seen.strikes
+  claim if not is_as_seen { identical(self, old self) }
+  claim if is_as_seen {
+    @entry(id).marks == work.marks and @entry(id).strikes == work.strikes
+  }
+
   claim @entry(id).has_bloomed == before.has_bloomed
   claim every level: Level {
     if level != id.level { @latest_at(level) == old @latest_at(level) }
   }
 
   claim every other in old @entries {
-    if other.id != id and (other.has_bloomed or other.marks.size > 0) { @entries.has(other) }
+    if other.id != id and other.is_played() { @entries.has(other) }
   }
 
   current = @entry(id)
-  if current.marks == seen { @put(Entry { ..current, marks }) }
+  if current.work() == seen {
+    @put(Entry { ..current, marks: work.marks, strikes: work.strikes })
+  }
 }
 
 pub fn Journal.latest(self) -> LilyId { @entries.last()?.id else LilyId {} }

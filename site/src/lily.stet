@@ -14,6 +14,7 @@ pub type Reach = Int where 1 <= it <= 3
 pub type Color = pink | white | gold
 
 pub data Spot { row: Line, column: Line }
+pub Spot is Json
 
 // One petal lying over another, directly or with others between them.
 pub data Pair { upper: Petal, lower: Petal }

@@ -180,3 +180,43 @@ test "a tab plays just as it would alone, whatever another does with other lilie
 
   expect tab.count(css(".heart")) == 1
 }
+
+test "a table that was saved before there were strikes opens as it was" {
+  tab = open_tab("/")
+  marks = `[{"upper":7,"lower":8},{"upper":8,"lower":9}]`
+  entry = `{"id":{"level":"gentle","number":1},"has_bloomed":true,"marks":` + marks + "}"
+  tab.store(:local, "journal", `{"entries":[` + entry + "]}")
+  tab.reload()
+  expect text_of(tab, ".progress") == "3 of 20 pairs" and tab.count(css(".penciled")) == 2
+  expect tab.attribute("Gentle", "aria-description") == "1 in bloom"
+}
+
+// Saves one strike for the first lily, as another tab would.
+fn store_strike(tab: BrowserTab, row: Int, column: Int, layer: Int, petal: Int) {
+  strike = "\{\"spot\":\{\"row\":{row},\"column\":{column}},\"layer\":{layer},\"petal\":{petal}}"
+  entry = `{"id":{"level":"gentle","number":1},"strikes":[` + strike + "]}"
+  tab.store(:local, "journal", `{"entries":[` + entry + "]}")
+}
+
+test "a saved strike is penciled from, and can be cleared and brought back" {
+  tab = open_tab("/")
+  store_strike(tab, 3, 0, 0, 8)
+  for button in ["Next lily", "Previous lily"] { tab.click(button) }
+  expect tab.texts("J over I") == ["▲"]
+  tab.click("Clear the table")
+  expect text_of(tab, ".progress") == "0 of 20 pairs"
+  tab.click("Undo")
+  tab.reload()
+  expect tab.texts("J over I") == ["▲"]
+}
+
+test "a saved strike that no side view could show is left out" {
+  tab = open_tab("/")
+
+  // There's no pinhole where A and L meet, and pinhole 1 has two layers, with I and J.
+  (row, layer, petal) = each((0, 0, 0), (3, 2, 8), (3, 0, 0))
+  store_strike(tab, row, 0, layer, petal)
+  expect text_of(tab, ".progress") == "0 of 20 pairs" and tab.is_disabled("Clear the table")
+  tab.click("Hint")
+  expect text_of(tab, ".note p").starts_with("Pinhole 1 settles I and J,")
+}

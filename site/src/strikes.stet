@@ -1,10 +1,12 @@
-// What the player can write in the side view: that a petal isn't in some layer of a pinhole's
-// stack.
+// What the player can write in the side view: that a petal isn't in some layer at a pinhole.
+import json { Json }
+
 import ./lily { Lily, Petal, Spot }
 import ./stacking { Stacking }
 
 // A pinhole is known by its square. Layers are counted from 0 at the top.
 pub data Strike { spot: Spot, layer: Size, petal: Petal }
+pub Strike is Json
 
 // Whether the petal really is in that layer.
 pub fn Strike.is_wrong(self, lily: Lily, stacking: Stacking) -> Bool {

@@ -39,7 +39,7 @@ pub view Worksheet() {
         class="ghost icon"
         aria-label="Clear the table"
         data-tip="Clear the table"
-        disabled={game.sheet.marks.is_empty()}
+        disabled={game.sheet.marks.is_empty() and game.sheet.strikes.is_empty()}
         on.click={game.clear()}
       >
         <Icon name={icons.eraser}/>
