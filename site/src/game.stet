@@ -10,7 +10,7 @@ import ./lily { Pair, Petal, Spot, petal_count }
 import ./pencil { NoStack }
 import ./setter { Level, Number, puzzle_for }
 import ./sheet { Circle, Sheet }
-import ./strikes { Strike }
+import ./strikes { Strike, strikes_to_put }
 
 const soaking_time = 1500ms
 const wave_time = 1s
@@ -19,6 +19,7 @@ const wave_time = 1s
 pub type Notice =
   | refused(Circle)
   | mark_refused(NoStack)
+  | strike_refused(NoStack)
   | hinted(Hint)
   | explained(Lead)
   | nothing_to_hint
@@ -76,8 +77,8 @@ pub fn pinhole_at(spot: Spot) -> Size {
   @pinholes.find_where(pinhole => pinhole.spot == spot) else panic("no pinhole is there")
 }
 
-pub fn has_strikes(pinhole: Size) -> Bool {
-  @sheet.strikes.any(strike => strike.spot == @pinholes[pinhole].spot)
+pub fn strike_count(pinhole: Size) -> Int {
+  @sheet.strikes.count(strike => strike.spot == @pinholes[pinhole].spot)
 }
 
 fn is_in_a_side_view(strike: Strike) -> Bool {
@@ -138,6 +139,25 @@ pub fn ink(pair: Pair) {
   }
 
   write(work_on(inked))
+}
+
+pub fn toggle_strike(strike: Strike) {
+  if @sheet.strikes.has(strike) { write(work_on(@sheet.without_strike(strike))) } else { add_strikes([strike]) }
+}
+
+pub fn put(spot: Spot, layer: Size, petal: Petal) {
+  add_strikes(strikes_to_put(@lily, spot, layer, petal))
+}
+
+fn add_strikes(added: [Strike]) {
+  struck = @sheet.struck(added) catch stuck {
+    fold_up()
+    @notice = :strike_refused(stuck)
+    return
+  }
+
+  // Putting a petal where it's been put already isn't a move.
+  if struck.strikes != @sheet.strikes { write(work_on(struck)) }
 }
 
 pub fn clear() { write(Work {}) }

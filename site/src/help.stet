@@ -39,6 +39,10 @@ pub view Help(on.close) {
         " If A lies over B, press the square in row A and column B. Only petals that overlap have a square. Point at a letter on the flower to see that petal’s reach."
       </li>
       <li>
+        <b>"Work in the side view."</b>
+        " Choose Strike, and press a petal to rule it out of that layer. Or choose Put, and press a petal to strike all the others from that layer. Press a struck petal to take its strike back. Any pair that your strikes settle is penciled into the table, but reading the pinhole is up to you."
+      </li>
+      <li>
         <b>"Carry what you learn."</b>
         " Two petals lie the same way wherever they meet, and the petals never go round in a circle. If a pinhole isn’t enough yet, come back to it. You never have to guess."
       </li>

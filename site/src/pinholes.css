@@ -22,6 +22,8 @@ li { display: grid; margin: 0 }
 
 .ordinal { display: grid; place-items: center; aspect-ratio: 1; border: 1px solid; border-radius: 50%; font-size: 0.75rem; font-weight: 700 }
 .report { display: flex; gap: 0.4rem; align-items: center; justify-content: space-between }
+.pierced-petals { display: grid; justify-items: end }
+.strike-count { font-size: 0.7rem; font-weight: 600 }
 .chips { display: flex; gap: 2px }
 .verdict { display: grid }
 .met .verdict { color: #23784d }
@@ -29,10 +31,6 @@ li { display: grid; margin: 0 }
 .close-up { display: grid; gap: 0.2rem; padding: 0.4rem 0.5rem 0.6rem; border: 1px solid var(--rule); border-radius: 0.9rem; background: var(--sheet) }
 .close-up header { display: grid; grid-template-columns: auto 1fr auto; align-items: center; min-height: 2.8rem; line-height: 1.3; text-align: center }
 .caption { text-align: center }
-
-.layer { display: grid; grid-template-columns: 3.6rem 1fr 3.6rem; gap: 0.5rem; align-items: center; text-align: end }
-.leaf { justify-content: center; padding: 1px; border: 1px dashed #a89b80; border-radius: 1rem }
-.leaf.known { border: 1px solid var(--edge); background: var(--paper) }
 
 .pinhole.broken, .close-up.broken { background: #f9dcd3; color: #7a2412 }
 

@@ -5,7 +5,8 @@ import ./attention
 import ./chip { Chip }
 import ./facts { Pinhole, colors_of }
 import ./game
-import ./wording { layer_name, sentence }
+import ./layers { Layers }
+import ./wording { sentence }
 
 pub view PinholeList() {
   <section class="pinholes" aria-label="Pinholes">
@@ -20,6 +21,7 @@ pub view PinholeList() {
 
 view Card(index: Size, pinhole: Pinhole) {
   live standing = game.sheet.standing(pinhole)
+  live strike_count = game.strike_count(index)
 
   <button
     class="plain pinhole {@standing.name}"
@@ -29,8 +31,13 @@ view Card(index: Size, pinhole: Pinhole) {
     <span class="ordinal">"{index + 1}"</span>
     <span class="report">
       <Facts pinhole={pinhole}/>
-      <span class="chips">
-        for petal in game.lily.petals_at(pinhole.spot) { <Chip petal={petal}/> }
+      <span class="pierced-petals">
+        <span class="chips">
+          for petal in game.lily.petals_at(pinhole.spot) { <Chip petal={petal}/> }
+        </span>
+        if @strike_count > 0 {
+          <small class="strike-count">{@strike_count.with_noun("strike", "strikes")}</small>
+        }
       </span>
     </span>
     match @standing {
@@ -38,7 +45,17 @@ view Card(index: Size, pinhole: Pinhole) {
       :met => <span class="verdict" role="img" aria-label="Your table fits this">
         <Icon name={icons.check}/>
       </span>
-      :broken => <span class="verdict" role="img" aria-label="Your table breaks this">
+      :broken => <span
+        class="verdict"
+        role="img"
+        aria-label={
+          if @strike_count > 0 {
+            "Your table and strikes break this"
+          } else {
+            "Your table breaks this"
+          }
+        }
+      >
         <Icon name={icons.x}/>
       </span>
     }
@@ -52,8 +69,8 @@ view Facts(pinhole: Pinhole) {
 }
 
 pub view CloseUp() {
-  live layers = game.sheet.layers(attention.pinhole.spot)
   live is_broken = game.sheet.standing(attention.pinhole) == :broken
+  live has_strikes = game.strike_count(attention.pinhole_index) > 0
 
   <div class="close-up" class.broken={@is_broken}>
     <header>
@@ -67,23 +84,14 @@ pub view CloseUp() {
         <Icon name={icons.chevron_right}/>
       </button>
     </header>
-    for at, candidates in @layers key at {
-      <div class="layer">
-        <small class="muted">{layer_name(at, @layers.size)}</small>
-        if candidates is [petal] {
-          <span class="chips leaf known paper-{game.lily.colors[petal].name}">
-            <Chip petal={petal}/>
-          </span>
-        } else {
-          <span class="chips leaf">
-            for petal in candidates { <Chip petal={petal}/> }
-          </span>
-        }
-      </div>
-    }
+    <Layers/>
     <small class="muted caption">
-      if @is_broken {
+      if @is_broken and @has_strikes {
+        "Your table and strikes go against this pinhole."
+      } else if @is_broken {
         "Your table goes against this pinhole."
+      } else if @has_strikes {
+        "Side view: what your table and strikes allow in each layer."
       } else {
         "Side view: what your table allows in each layer."
       }

@@ -2,6 +2,7 @@
 import test_tabs { BrowserTab, css }
 
 import ./lily { Pair }
+import ./samples { named }
 
 // "AB CD" presses "A over B" and "C over D".
 pub fn mark(tab: BrowserTab, words: Str) {
@@ -23,3 +24,29 @@ pub fn drawn_from_the_top(tab: BrowserTab) -> Text {
 }
 
 pub fn press(tab: BrowserTab, pair: Pair) { tab.click(css("#square-{pair.upper}-{pair.lower}")) }
+
+pub fn choose_pinhole(tab: BrowserTab, number: Int) { tab.click(css(".pin", text: "{number}")) }
+
+// Presses these petals in a layer of the side view. The top layer is 1, as a player would count.
+pub fn strike(tab: BrowserTab, layer: Int, letters: Str) {
+  tab.click("Strike")
+  for petal in named(letters) { tab.click(css("#layer-{layer - 1}-{petal}")) }
+}
+
+pub fn put(tab: BrowserTab, layer: Int, letter: Str) {
+  tab.click("Put")
+  tab.click(css("#layer-{layer - 1}-{named(letter)[0]}"))
+}
+
+// The letters that match in each layer of the side view, from the top down.
+fn in_each_layer(tab: BrowserTab, selector: Str) -> Text {
+  layers = List.filled_by(tab.count(css(".layer")), at => {
+    tab.texts(css(".layer:nth-child({at + 1}) {selector}")).join("")
+  })
+
+  layers.join("|")
+}
+
+pub fn struck_petals(tab: BrowserTab) -> Text { in_each_layer(tab, ".struck") }
+
+pub fn unstruck_petals(tab: BrowserTab) -> Text { in_each_layer(tab, ".candidate:not(.struck)") }

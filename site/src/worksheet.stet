@@ -54,7 +54,7 @@ pub view Worksheet() {
     </div>
     <div
       class="note"
-      class.trouble={game.notice is some(:refused(_) | :mark_refused(_) | :snagged(_))}
+      class.trouble={game.notice is some(:refused(_) | :mark_refused(_) | :strike_refused(_) | :snagged(_))}
       role="status"
     >
       <Note/>
@@ -96,9 +96,9 @@ view Note() {
     some(:refused(circle)) => <p>
       "That would make a circle: {chained(circle.petals)}. Erase one of those marks first."
     </p>
-    some(:mark_refused(stuck)) => <p>{no_stack(game.pinhole_at(stuck.spot))}</p>
+    some(:mark_refused(stuck) | :strike_refused(stuck)) => <p>{no_stack(game.pinhole_at(stuck.spot))}</p>
     some(:hinted(hint)) => <HintNote hint={hint}/>
-    some(:explained(lead)) => <p>{reasoning(lead, game.has_strikes(lead.pinhole))}</p>
+    some(:explained(lead)) => <p>{reasoning(lead, game.strike_count(lead.pinhole) > 0)}</p>
     some(:nothing_to_hint) => <p>"There’s nothing left to find. Float the lily!"</p>
     some(:floating) => <p>"The paper is taking up water…"</p>
     some(:snagged(pair)) => <p>
@@ -129,7 +129,7 @@ view HintNote(hint: Hint) {
       </p>
     }
     :lead(lead) => {
-      given = if game.has_strikes(lead.pinhole) { "its strikes and " } else { "" }
+      given = if game.strike_count(lead.pinhole) > 0 { "its strikes and " } else { "" }
       <p>
         "Pinhole {lead.pinhole + 1} settles {listed([lead.pair.upper, lead.pair.lower].sorted())}, given {given}what’s in your table. "
         <button class="link" on.click={game.follow(lead)}>"Show me how"</button>

@@ -1,0 +1,172 @@
+// The first lily's pinholes and stacks are written out in setter.tests.
+import test_tabs { BrowserTab, css, open_tab, wait }
+
+import ./playing { choose_pinhole, mark, put, strike, struck_petals, text_of, unstruck_petals }
+
+with test_tabs
+
+fn progress(tab: BrowserTab) -> Text { text_of(tab, ".progress").replace(" pairs", "") }
+
+// Such as "GE GF", for G over E and G over F.
+fn pencil(tab: BrowserTab) -> Text {
+  var found = List<Text>()
+  for upper in 0..12 {
+    for lower in 0..12 {
+      if tab.count(css("#square-{upper}-{lower}.penciled.over")) > 0 {
+        found.push("{letter(upper)}{letter(lower)}")
+      }
+    }
+  }
+
+  found.join(" ")
+}
+
+fn names_pinhole(tab: BrowserTab, number: Int) -> Bool {
+  text_of(tab, ".note.trouble p")
+    == "That would leave no way to stack pinhole {number}. Take back a strike or a mark first."
+}
+
+test "a put and a strike are one move each, and what follows is penciled" {
+  tab = open_tab("/")
+  choose_pinhole(tab, 4)
+  put(tab, 1, "G")
+  expect pencil(tab) == "GE GF" and progress(tab) == "2 of 20" and tab.count(css(".verdict")) == 0
+  expect struck_petals(tab) == "EF||" and unstruck_petals(tab) == "G|EF|EF"
+  strike(tab, 2, "E")
+  expect pencil(tab) == "FE GE GF" and progress(tab) == "3 of 20"
+  expect text_of(tab, ".met .ordinal") == "4"
+  tab.click("Undo")
+  expect progress(tab) == "2 of 20"
+  tab.click("Undo")
+  expect progress(tab) == "0 of 20" and struck_petals(tab) == "||"
+  tab.click("Redo")
+  expect progress(tab) == "2 of 20" and struck_petals(tab) == "EF||"
+}
+
+test "strikes that settle no pair yet are put to use by later marks" {
+  tab = open_tab("/?level=deep&lily=7")
+  choose_pinhole(tab, 4)
+  expect text_of(tab, ".close-up p") == "Pinhole 4. The fourth layer is white."
+  expect unstruck_petals(tab) == "BCDEK|BCDEK|BCDEK|BCDEK|BCDEK"
+  strike(tab, 4, "BDE")
+  expect progress(tab) == "0 of 33"
+  mark(tab, "CB BD")
+  expect pencil(tab) == "BK CD CK" and progress(tab) == "5 of 33"
+  expect unstruck_petals(tab) == "CE|BCE|BDE|K|DE" and struck_petals(tab) == "|||BDE|"
+}
+
+test "pencil carries on through other pinholes, and goes with the strike that it rested on" {
+  tab = open_tab("/")
+  choose_pinhole(tab, 5)
+  put(tab, 2, "G")
+  choose_pinhole(tab, 6)
+  put(tab, 2, "D")
+  expect progress(tab) == "0 of 20"
+  choose_pinhole(tab, 4)
+  put(tab, 1, "G")
+  expect progress(tab) == "6 of 20" and pencil(tab) == "DE GD GE GF HF HG"
+  expect text_of(tab, ".met .ordinal") == "5|6"
+  tab.click("Take back the strike on gold F in the top layer")
+  expect progress(tab) == "0 of 20" and struck_petals(tab) == "E||"
+  expect text_of(tab, ".pinhole:has(.strike-count) .ordinal") == "4|5|6"
+  expect text_of(tab, ".strike-count") == "1 strike|2 strikes|2 strikes"
+}
+
+test "a move that would leave no stack is refused, and a hint finds the wrong strike" {
+  tab = open_tab("/")
+  strike(tab, 1, "I")
+  expect pencil(tab) == "JI" and text_of(tab, ".broken .ordinal") == "1"
+  strike(tab, 1, "J")
+  expect names_pinhole(tab, 1) and struck_petals(tab) == "I|"
+  choose_pinhole(tab, 2)
+  mark(tab, "IJ")
+  expect names_pinhole(tab, 1) and pencil(tab) == "JI"
+  tab.click("Hint")
+  expect text_of(tab, ".note p")
+    == "Look again at pinhole 1. You’ve struck I from the top layer, and that strike is wrong."
+  expect text_of(tab, ".pin.chosen") == "1"
+  tab.click("Undo")
+  expect progress(tab) == "0 of 20" and struck_petals(tab) == "|" and tab.is_disabled("Undo")
+}
+
+test "strikes that go against the facts are allowed and crossed, and they're kept" {
+  tab = open_tab("/?level=deep&lily=7")
+  choose_pinhole(tab, 4)
+  strike(tab, 4, "CK")
+  expect progress(tab) == "0 of 33" and text_of(tab, ".broken .ordinal") == "4"
+  expect text_of(tab, ".caption") == "Your table and strikes go against this pinhole."
+  for button in ["Next lily", "Previous lily"] { tab.click(button) }
+  tab.reload()
+  choose_pinhole(tab, 4)
+  expect struck_petals(tab) == "|||CK|"
+  tab.click("Clear the table")
+  expect struck_petals(tab) == "||||" and tab.count(css(".strike-count")) == 0
+  tab.click("Undo")
+  expect struck_petals(tab) == "|||CK|"
+}
+
+test "a mark that goes against the pencil is refused, but the mark behind it can be turned over" {
+  tab = open_tab("/")
+  choose_pinhole(tab, 5)
+  put(tab, 2, "G")
+  mark(tab, "GF")
+  expect pencil(tab) == "HF HG" and progress(tab) == "3 of 20"
+  mark(tab, "GH")
+  expect names_pinhole(tab, 5) and pencil(tab) == "HF HG"
+  mark(tab, "FG")
+  expect pencil(tab) == "FH GH" and tab.texts("F over G") == ["▲"]
+}
+
+test "a lily can be opened with no marks at all" {
+  tab = open_tab("/")
+  puts = [
+    (1, 1, "I"), (2, 1, "D"), (3, 2, "I"), (4, 1, "G"), (4, 2, "F"), (5, 2, "G"),
+    (6, 2, "D"), (7, 1, "K"), (8, 2, "A"), (9, 3, "L"), (9, 2, "A"), (10, 1, "B"),
+  ]
+
+  for (number, layer, petal) in puts {
+    choose_pinhole(tab, number)
+    put(tab, layer, petal)
+  }
+
+  expect progress(tab) == "20 of 20" and tab.count(css(".met")) == 10
+  tab.click("Float the lily")
+  wait(10s)
+  expect text_of(tab, ".note b") == "B, H and K opened first." and tab.count(css(".heart")) == 1
+}
+
+test "a put strikes the petals that aren't shown too, and putting again isn't a move" {
+  tab = open_tab("/")
+  mark(tab, "IJ")
+  expect unstruck_petals(tab) == "I|J"
+  for _ in 0..2 { put(tab, 1, "I") }
+  expect struck_petals(tab) == "J|"
+  tab.click("Undo")
+  expect struck_petals(tab) == "|" and progress(tab) == "1 of 20"
+}
+
+test "a put that would leave another pinhole no stack is refused whole, and names that one" {
+  tab = open_tab("/?level=deep&lily=7")
+
+  // Pinhole 3 has B, C and D, which are all at pinhole 4 too.
+  choose_pinhole(tab, 3)
+  strike(tab, 1, "B")
+  choose_pinhole(tab, 4)
+  put(tab, 1, "B")
+  expect names_pinhole(tab, 3) and struck_petals(tab) == "||||"
+  tab.click("Undo")
+  expect tab.is_disabled("Undo") and tab.count(css(".strike-count")) == 0
+}
+
+test "a hint says when it rests on strikes" {
+  tab = open_tab("/")
+  mark(tab, "IJ DC HI")
+  choose_pinhole(tab, 4)
+  strike(tab, 3, "G")
+  tab.click("Hint")
+  expect text_of(tab, ".note p")
+    .starts_with("Pinhole 4 settles F and G, given its strikes and what")
+  tab.click("Show me how")
+  expect text_of(tab, ".note p")
+    == "From the top down, pinhole 4, its strikes and your table allow only GFE. So G lies over F."
+}
