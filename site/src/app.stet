@@ -5,6 +5,7 @@ import ./attention
 import ./floating { Opening }
 import ./game
 import ./help { Help, Shortcut, commands }
+import ./layers
 import ./picker { Picker }
 import ./pinholes { CloseUp, PinholeList }
 import ./pond { Pond }
@@ -23,6 +24,7 @@ view Page() {
       :previous_pinhole => attention.step(-1)
       :next_petal => attention.step_petal(1)
       :previous_petal => attention.step_petal(-1)
+      :switch_tool => layers.switch_tool()
       :hint => show_hint()
       :undo => game.step_back()
       :redo => game.step_forward()

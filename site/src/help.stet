@@ -7,6 +7,7 @@ pub type Shortcut =
   | previous_pinhole
   | next_petal
   | previous_petal
+  | switch_tool
   | hint
   | undo
   | redo
@@ -17,6 +18,7 @@ pub const commands: List<Command<Shortcut>> = [
   Command { id: :previous_pinhole, label: "Previous pinhole", keys: "p" },
   Command { id: :next_petal, label: "Next petal’s reach", keys: "r" },
   Command { id: :previous_petal, label: "Previous petal’s reach", keys: "shift+r" },
+  Command { id: :switch_tool, label: "Switch between Strike and Put", keys: "s" },
   Command { id: :hint, label: "Hint", keys: "h" },
   Command { id: :undo, label: "Undo", keys: "mod+z" },
   Command { id: :redo, label: "Redo", keys: "mod+shift+z" },
@@ -50,7 +52,7 @@ pub view Help(on.close) {
     </ol>
     <details class="wide-only">
       <summary>"Keys"</summary>
-      <p>"The arrows move round the table, and Enter marks a square."</p>
+      <p>"Tab goes to the side view or the table, and the arrows move round it. Enter presses a petal or marks a square."</p>
       <shortcuts.Sheet commands={commands}/>
     </details>
     <footer><button class="primary" on.click={on.close()}>"Back to the lily"</button></footer>

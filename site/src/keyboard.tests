@@ -1,9 +1,9 @@
-// Whatever the pointer can bring up on the flower, the keyboard can too.
+// Whatever the pointer can bring up on the flower or do in the side view, the keyboard can too.
 import test_tabs { BrowserTab, css, open_tab }
 
 import ./help { commands }
 import ./lily { letter, petals, spots }
-import ./playing { text_of }
+import ./playing { choose_pinhole, mark, strike, struck_petals, text_of }
 import ./setter { Level, puzzle_for }
 
 with test_tabs
@@ -62,4 +62,52 @@ test "the keys show all that the pointer does" {
   level = each(Level.gentle, Level.deep)
   (by_pointer, by_keys) = (shown_by_pointer(level), shown_by_keys(level))
   expect by_pointer.filter(shown => not by_keys.has(shown)) == []
+}
+
+test "the keys strike, put and take back" {
+  tab = open_tab("/")
+  for key in ["n", "n", "n"] { tab.press(key) }
+  tab.press_in("Put", "tab")
+  for key in ["right", "right", "s", "enter"] { tab.press(key) }
+  expect tab.is_focused("Put pink G in the top layer") and struck_petals(tab) == "EF||"
+  for key in ["down", "s", "space"] { tab.press(key) }
+  expect struck_petals(tab) == "EF|F|" and text_of(tab, ".progress") == "3 of 20 pairs"
+  tab.press("enter")
+  expect struck_petals(tab) == "EF||"
+  tab.press("tab")
+  expect tab.is_focused("A over B")
+}
+
+test "the arrows reach every petal of a side view that has gaps" {
+  tab = open_tab("/?level=deep&lily=7")
+  choose_pinhole(tab, 4)
+  strike(tab, 4, "BDE")
+  mark(tab, "CB BD")
+  var waiting: List<Text> = [tab.name_of(css(`.candidate[tabindex="0"]`))]
+  var reached = Set.of(waiting)
+  while waiting.pop() is some(petal) {
+    for arrow in ["left", "right", "up", "down"] {
+      tab.press_in(petal, arrow)
+      next = tab.name_of(css(":focus"))
+      if reached.add(next) { waiting.push(next) }
+    }
+  }
+
+  expect reached.size == 14 and tab.count(css(".candidate")) == 14
+}
+
+test "the arrows still work once the petal that had the focus has gone" {
+  tab = open_tab("/")
+  strike(tab, 2, "I")
+  mark(tab, "IJ")
+  tab.press_in("Take back the strike on pink I in the bottom layer", "enter")
+  expect tab.count(css(".candidate")) == 2
+  tab.press("up")
+  expect tab.is_focused("Strike pink I from the top layer")
+
+  // A thinner stack has no such layer or petal, and Tab still has somewhere to stop.
+  tab.press("p")
+  strike(tab, 3, "B")
+  tab.press("n")
+  expect tab.count(css(`.candidate[tabindex="0"]`)) == 1
 }

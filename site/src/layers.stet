@@ -2,7 +2,7 @@
 import ./attention
 import ./chip { Chip }
 import ./game
-import ./lily { letter }
+import ./lily { Petal, letter }
 import ./strikes { Strike }
 import ./wording { layer_name }
 
@@ -14,7 +14,24 @@ table Tool | title: Str {
 
 var tool = Tool.strike
 
+// Tab stops at one petal, and the arrow keys reach the rest.
+var visited: (Size, Petal) = (0, 0)
+
 live possible = game.sheet.layers(attention.pinhole.spot)
+
+// Each layer's petals, with the struck ones.
+live shown: List<List<Petal>> = List.filled_by(
+  @possible.size,
+  at => attention.stack.filter(petal => {
+    @possible[at].has(petal) or game.sheet.strikes.has(place_of(at, petal))
+  }),
+)
+
+live cursor = nearest(@visited.0, @visited.1)
+
+pub fn switch_tool() {
+  @tool = if @tool == :strike { :put } else { :strike }
+}
 
 pub view Layers() {
   <div class="row tools">
@@ -25,7 +42,15 @@ pub view Layers() {
       }
     </div>
   </div>
-  <div class="layers" role="group" aria-label="Side view">
+
+  // A petal can go when its strike is taken back, and then the focus falls to this.
+  <div
+    class="layers"
+    role="group"
+    aria-label="Side view"
+    tabindex="-1"
+    on.keydown={move_focus(event)}
+  >
     for at, candidates in @possible key at {
       paper = if candidates is [petal] { game.lily.colors[petal].name } else { "unknown" }
       <div class="layer">
@@ -33,9 +58,8 @@ pub view Layers() {
         // Each petal keeps its column, so that none moves under a finger when another goes.
         <span class="leaf paper-{paper}" class.known={candidates.size == 1}>
           for petal in attention.stack {
-            place = Strike { spot: attention.pinhole.spot, layer: at, petal }
-            if candidates.has(petal) or game.sheet.strikes.has(place) {
-              <Candidate place={place}/>
+            if @shown[at].has(petal) {
+              <Candidate place={place_of(at, petal)}/>
             } else {
               <span></span>
             }
@@ -54,7 +78,9 @@ view Candidate(place: Strike) {
     id="layer-{place.layer}-{place.petal}"
     class="plain candidate"
     class.struck={@is_struck}
+    tabindex={if @cursor == (place.layer, place.petal) { 0 } else { -1 }}
     aria-label={label(place, @is_struck)}
+    on.focus={@visited = (place.layer, place.petal)}
     on.click={
       if @tool == :put and not @is_struck {
         game.put(place.spot, place.layer, place.petal)
@@ -67,9 +93,37 @@ view Candidate(place: Strike) {
   </button>
 }
 
+fn place_of(layer: Size, petal: Petal) -> Strike {
+  Strike { spot: attention.pinhole.spot, layer, petal }
+}
+
 fn label(place: Strike, is_struck: Bool) -> Text {
   petal = "{game.lily.colors[place.petal].name} {letter(place.petal)}"
   layer = "the {layer_name(place.layer, attention.stack.size)} layer"
   if is_struck { return "Take back the strike on {petal} in {layer}" }
   if @tool == :put { "Put {petal} in {layer}" } else { "Strike {petal} from {layer}" }
+}
+
+// The place that has a petal, and is nearest to this one.
+fn nearest(layer: Int, petal: Petal) -> (Size, Petal) {
+  at = layer.clamp(0, @shown.size - 1)
+  closest = @shown[at].min_by(it => (column(it) - column(petal)).abs())
+  (at, closest else panic("a pinhole always has a stack left"))
+}
+
+fn column(petal: Petal) -> Int { attention.stack.count(other => other < petal) }
+
+fn move_focus(event: KeyEvent) {
+  if event.alt or event.meta { return }
+  (layer, petal) = @cursor
+  (to_layer, to_petal) = match event.key {
+    "ArrowUp" => nearest(layer - 1, petal)
+    "ArrowDown" => nearest(layer + 1, petal)
+    "ArrowLeft" => (layer, @shown[layer].last_where(it => it < petal) else petal)
+    "ArrowRight" => (layer, @shown[layer].first_where(it => it > petal) else petal)
+    else => return
+  }
+
+  event.prevent_default()
+  Window.focus("layer-{to_layer}-{to_petal}")
 }
