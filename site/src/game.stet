@@ -19,7 +19,7 @@ const wave_time = 1s
 pub type Notice =
   | refused(Circle)
   | mark_refused(NoStack)
-  | strike_refused(NoStack)
+  | strike_refused(NoStack, tried_at: Spot)
   | hinted(Hint)
   | explained(Lead)
   | nothing_to_hint
@@ -142,17 +142,17 @@ pub fn ink(pair: Pair) {
 }
 
 pub fn toggle_strike(strike: Strike) {
-  if @sheet.strikes.has(strike) { write(work_on(@sheet.without_strike(strike))) } else { add_strikes([strike]) }
+  if @sheet.strikes.has(strike) { write(work_on(@sheet.without_strike(strike))) } else { add_strikes(strike.spot, [strike]) }
 }
 
 pub fn put(spot: Spot, layer: Size, petal: Petal) {
-  add_strikes(strikes_to_put(@lily, spot, layer, petal))
+  add_strikes(spot, strikes_to_put(@lily, spot, layer, petal))
 }
 
-fn add_strikes(added: [Strike]) {
+fn add_strikes(spot: Spot, added: [Strike]) {
   struck = @sheet.struck(added) catch stuck {
     fold_up()
-    @notice = :strike_refused(stuck)
+    @notice = :strike_refused(stuck, spot)
     return
   }
 

@@ -6,7 +6,7 @@ import ./chip { Chip }
 import ./facts { Pinhole, colors_of }
 import ./game
 import ./layers { Layers }
-import ./wording { sentence }
+import ./wording { no_stack, sentence }
 
 pub view PinholeList() {
   <section class="pinholes" aria-label="Pinholes">
@@ -85,16 +85,21 @@ pub view CloseUp() {
       </button>
     </header>
     <Layers/>
-    <small class="muted caption">
-      if @is_broken and @has_strikes {
-        "Your table and strikes go against this pinhole."
-      } else if @is_broken {
-        "Your table goes against this pinhole."
-      } else if @has_strikes {
-        "Side view: what your table and strikes allow in each layer."
-      } else {
-        "Side view: what your table allows in each layer."
-      }
-    </small>
+    // The note says this too, and announces it, but may be out of sight from here.
+    if game.notice is some(:strike_refused(stuck, tried_at)) and tried_at == attention.pinhole.spot {
+      <small class="caption refusal">{no_stack(game.pinhole_at(stuck.spot))}</small>
+    } else {
+      <small class="muted caption">
+        if @is_broken and @has_strikes {
+          "Your table and strikes go against this pinhole."
+        } else if @is_broken {
+          "Your table goes against this pinhole."
+        } else if @has_strikes {
+          "Side view: what your table and strikes allow in each layer."
+        } else {
+          "Side view: what your table allows in each layer."
+        }
+      </small>
+    }
   </div>
 }

@@ -10,7 +10,9 @@ import ./picker
 import ./wording { chained, layer_name, listed, no_stack, reasoning }
 
 pub view Worksheet() {
-  <section aria-label="Your table">
+  live is_mark_refused = game.notice is some(:refused(_) | :mark_refused(_))
+
+  <section class="worksheet" aria-label="Your table">
     <header class="row">
       <h2>"Which lies over which?"</h2>
       <span class="progress muted end">"{game.filled_count} of {game.pair_count} pairs"</span>
@@ -54,7 +56,8 @@ pub view Worksheet() {
     </div>
     <div
       class="note"
-      class.trouble={game.notice is some(:refused(_) | :mark_refused(_) | :strike_refused(_) | :snagged(_))}
+      class.trouble={@is_mark_refused or game.notice is some(:strike_refused(_, _) | :snagged(_))}
+      class.refusal={@is_mark_refused}
       role="status"
     >
       <Note/>
@@ -96,7 +99,9 @@ view Note() {
     some(:refused(circle)) => <p>
       "That would make a circle: {chained(circle.petals)}. Erase one of those marks first."
     </p>
-    some(:mark_refused(stuck) | :strike_refused(stuck)) => <p>{no_stack(game.pinhole_at(stuck.spot))}</p>
+    some(:mark_refused(stuck) | :strike_refused(stuck, _)) => <p>
+      {no_stack(game.pinhole_at(stuck.spot))}
+    </p>
     some(:hinted(hint)) => <HintNote hint={hint}/>
     some(:explained(lead)) => <p>{reasoning(lead, game.strike_count(lead.pinhole) > 0)}</p>
     some(:nothing_to_hint) => <p>"There’s nothing left to find. Float the lily!"</p>
@@ -111,7 +116,7 @@ view Note() {
     }
     none if game.is_complete => <p>"Every pair is filled in. Float the lily to check them."</p>
     none => <p>
-      "Press a square when its row’s petal lies over (▲) its column’s. Press again to erase. Whatever follows from your marks is penciled in for you."
+      "Press a square when its row’s petal lies over (▲) its column’s. Press again to erase. Whatever follows from your marks and strikes is penciled in for you."
     </p>
   }
 }

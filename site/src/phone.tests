@@ -1,0 +1,76 @@
+// The side view and refusals on a phone that's 360 pixels wide.
+import test_tabs { BrowserTab, css, open_blank_tab }
+
+import ./playing { choose_pinhole, mark, strike, struck_petals, text_of }
+
+with test_tabs
+
+const screen_height = 640
+
+// Opens a stack of five.
+fn open_phone() -> BrowserTab {
+  tab = open_blank_tab()
+  tab.add_touch_screen()
+  tab.resize(360, screen_height)
+  tab.visit("/?level=deep&lily=7")
+  choose_pinhole(tab, 4)
+  tab
+}
+
+// Scrolls until the target is this far above the foot of the screen, and taps it there.
+fn tap_at(tab: BrowserTab, selector: Str, gap: Int) {
+  box = tab.bounding_box(css(selector))
+  distance = box.y + box.height - F64(screen_height - gap)
+  tab.scroll_by(css("html"), 0, distance)
+  before = tab.bounding_box(css(selector))
+  expect (before.y + before.height - F64(screen_height - gap)).abs() < 1.5
+  tab.tap(css(selector))
+  expect tab.bounding_box(css(selector)) == before
+}
+
+fn is_on_screen(tab: BrowserTab, selector: Str) -> Bool {
+  box = tab.bounding_box(css(selector))
+  box.y >= 0.0 and box.y + box.height <= F64(screen_height) + 0.5
+}
+
+test "each petal of a stack of five is a finger's size, and can be struck and put by touch" {
+  tab = open_phone()
+  expect not tab.overflows_horizontally(css("html"))
+  for layer in 0..5 {
+    for petal in [1, 2, 3, 4, 10] {
+      box = tab.bounding_box(css("#layer-{layer}-{petal}"))
+      expect box.width >= 44.0 and box.height >= 44.0
+    }
+  }
+
+  for target in ["Strike gold B from the fourth layer", "Put", "Put white C in the top layer"] {
+    tab.tap(target)
+  }
+
+  expect struck_petals(tab) == "BDEK|||B|"
+}
+
+test "a refused strike is seen from wherever it was tapped" {
+  tab = open_phone()
+  strike(tab, 1, "BCDE")
+  tap_at(tab, "#layer-0-10", each(0, 300, 590))
+  expect text_of(tab, ".close-up .refusal").contains("pinhole 4.")
+  expect is_on_screen(tab, ".close-up .refusal")
+  tab.click("Next pinhole")
+  expect tab.count(css(".close-up .refusal")) == 0
+}
+
+test "a refused mark is seen from wherever it was tapped" {
+  tab = open_phone()
+  is_circle = each(true, false)
+  if is_circle {
+    mark(tab, "BC CD DE EK KL LA")
+  } else {
+    choose_pinhole(tab, 1)
+    strike(tab, 1, "AL")
+  }
+
+  tap_at(tab, "#square-0-1", each(0, 400))
+  expect text_of(tab, ".note.trouble").contains(if is_circle { "circle" } else { "pinhole 1." })
+  expect is_on_screen(tab, ".note p")
+}
