@@ -142,7 +142,11 @@ pub fn ink(pair: Pair) {
 }
 
 pub fn toggle_strike(strike: Strike) {
-  if @sheet.strikes.has(strike) { write(work_on(@sheet.without_strike(strike))) } else { add_strikes(strike.spot, [strike]) }
+  if @sheet.strikes.has(strike) {
+    write(work_on(@sheet.without_strike(strike)))
+  } else {
+    add_strikes(strike.spot, [strike])
+  }
 }
 
 pub fn put(spot: Spot, layer: Size, petal: Petal) {

@@ -4,31 +4,79 @@ import random { Rng }
 import test_tabs { BrowserTab, css, open_tab }
 
 import ./lily { Lily }
-import ./plain { allowed_stacks, consequences, open_pairs, pairs_in, stacks_of }
-import ./playing { drawn_from_the_top, press, text_of }
+import ./plain { consequences, layers_of, open_pairs, pairs_in, stacks_left, table_for }
+import ./playing { drawn_from_the_top, press, struck_petals, text_of, unstruck_petals }
 import ./puzzle { Puzzle }
 import ./samples { named, spelled }
+import ./wording { layer_name }
 
 with test_tabs
 
 data Model {
   puzzle: Puzzle,
   marks: List<Pair> = [],
-  past: List<List<Pair>> = [],
-  future: List<List<Pair>> = [],
+  strikes: List<Strike> = [],
+  past: List<(List<Pair>, List<Strike>)> = [],
+  future: List<(List<Pair>, List<Strike>)> = [],
   chosen: Int = 0,
 }
 
-fn Model.write(edit self, marks: List<Pair>) {
-  @past.push(@marks)
+fn Model.write(edit self, marks: List<Pair>, strikes: List<Strike>) {
+  @past.push((@marks, @strikes))
   @future.clear()
-  @marks = marks
+  (@marks, @strikes) = (marks, strikes)
 }
 
-fn Model.pierced(self) -> List<Petal> { @puzzle.lily.petals_at(@puzzle.pinholes[@chosen].spot) }
+fn Model.known(self) -> Set<Pair> {
+  table_for(@puzzle.lily, @marks, @strikes) else panic("that should have been refused")
+}
+
+fn Model.spot(self) -> Spot { @puzzle.pinholes[@chosen].spot }
+
+fn Model.pierced(self) -> List<Petal> { @puzzle.lily.petals_at(@spot()) }
+
+fn Model.layers(self) -> List<List<Petal>> {
+  layers_of(stacks_left(@puzzle.lily, @spot(), @strikes, @known()))
+}
+
+fn Model.struck_from(self, layer: Size) -> List<Petal> {
+  @pierced().filter(petal => @strikes.has(Strike { spot: @spot(), layer, petal }))
+}
+
+// Writes these if the plain version allows them, and returns false if it doesn't.
+fn Model.try_to_write(
+  edit self,
+  tab: BrowserTab,
+  marks: List<Pair>,
+  strikes: List<Strike>,
+) -> Bool {
+  if table_for(@puzzle.lily, marks, strikes) is none {
+    number = (text_of(tab, ".trouble p").cut_text("pinhole ").1 else "").cut('.').0.to_int()
+      else panic("no pinhole was named")
+    expect strikes.any(strike => strike.spot == @puzzle.pinholes[number - 1].spot)
+    return false
+  }
+
+  @write(marks, strikes)
+  expect tab.count(css(".trouble")) == 0
+  true
+}
+
+// Presses a petal that's in the side view. Returns false if that was refused.
+fn Model.press_petal(edit self, tab: BrowserTab, place: Strike, is_put: Bool) -> Bool {
+  tab.click(if is_put { "Put" } else { "Strike" })
+  tab.click(css("#layer-{place.layer}-{place.petal}"))
+  if @strikes.has(place) {
+    return @try_to_write(tab, @marks, @strikes.filter(it => it != place))
+  }
+
+  chosen_petals = @pierced().filter(petal => (petal == place.petal) != is_put)
+  added = chosen_petals.map(petal => Strike { ..place, petal }).filter(it => not @strikes.has(it))
+  added.is_empty() or @try_to_write(tab, @marks, @strikes + added)
+}
 
 fn Model.penciled(self) -> List<Pair> {
-  known = consequences(@marks)
+  known = @known()
   squares_of(@puzzle.lily).filter(pair => known.has(pair) and not @marks.has(pair))
 }
 
@@ -42,9 +90,7 @@ fn Model.press(edit self, tab: BrowserTab, pair: Pair) -> Bool {
   press(tab, pair)
   others = @marks.filter(mark => mark != pair and mark != pair.flipped())
   if not consequences(others).has(pair.flipped()) {
-    @write(if @marks.has(pair) { others } else { others + [pair] })
-    expect tab.count(css(".trouble")) == 0
-    return true
+    return @try_to_write(tab, if @marks.has(pair) { others } else { others + [pair] }, @strikes)
   }
 
   // The circle that's named starts with the refused pair, and comes back by marks in the table.
@@ -66,17 +112,38 @@ fn Model.follow_hint(edit self, tab: BrowserTab) {
     (upper, lower) = (spelled([wrong.upper]), spelled([wrong.lower]))
     expect text_of(tab, ".note p") == "Look again at {upper} over {lower}. That mark is wrong."
     _ = @press(tab, wrong)
-  } else if next_hint(@puzzle, Sheet.of(@puzzle.lily, @marks, [])) is some(:lead(lead)) {
+  } else if @strikes.first_where(
+    it => @puzzle.answer.stack_at(@puzzle.lily, it.spot)[it.layer] == it.petal
+  ) is some(wrong) {
+    @chosen = @puzzle.pinholes.find_where(it => it.spot == wrong.spot) else panic("no such pinhole")
+    layer = layer_name(wrong.layer, @pierced().size)
+    expect text_of(tab, ".note p").starts_with(
+      "Look again at pinhole {@chosen + 1}. You’ve struck {spelled([wrong.petal])} from the {layer} layer,"
+    )
+    expect @press_petal(tab, wrong, false)
+  } else if next_hint(@puzzle, Sheet.of(@puzzle.lily, @marks, @strikes)) is some(:lead(lead)) {
     tab.click("Show me how")
     @chosen = lead.pinhole
-    @write(@marks + [lead.pair])
+    @write(@marks + [lead.pair], @strikes)
   }
 }
 
-type Move = marked | refused | hint | undo | redo | clear | other_pinhole | reload
+type Move =
+  | marked
+  | refused
+  | struck
+  | put
+  | taken_back
+  | strike_refused
+  | hint
+  | undo
+  | redo
+  | clear
+  | other_pinhole
+  | reload
 
 fn Model.move_at_random(edit self, tab: BrowserTab, edit rng: Rng) -> Move {
-  match rng.below(24) {
+  match rng.below(38) {
     0..=11 => {
       // Marks in one stack turn each other over, and the pairs in pencil are the ones to go
       // against.
@@ -97,23 +164,39 @@ fn Model.move_at_random(edit self, tab: BrowserTab, edit rng: Rng) -> Move {
     }
     15..=17 => {
       tab.press("ctrl+z")
-      if @past.pop() is some(earlier) { @future.push(replace(edit @marks, earlier)) }
+      if @past.pop() is some(earlier) {
+        @future.push((@marks, @strikes))
+        (@marks, @strikes) = earlier
+      }
+
       :undo
     }
     18..=19 => {
       tab.press("ctrl+shift+z")
-      if @future.pop() is some(later) { @past.push(replace(edit @marks, later)) }
+      if @future.pop() is some(later) {
+        @past.push((@marks, @strikes))
+        (@marks, @strikes) = later
+      }
+
       :redo
     }
-    20 if not @marks.is_empty() => {
+    20 if @marks.size + @strikes.size > 0 => {
       tab.click("Clear the table")
-      @write([])
+      @write([], [])
       :clear
     }
     21 => {
       tab.reload()
       (@past, @future, @chosen) = ([], [], 0)
       :reload
+    }
+    22..=33 => {
+      layer = rng.below(@pierced().size)
+      shown = @layers()[layer] + @struck_from(layer)
+      place = Strike { spot: @spot(), layer, petal: shown[rng.below(shown.size)] }
+      (was_struck, is_put) = (@strikes.has(place), rng.below(3) == 0)
+      if not @press_petal(tab, place, is_put) { return :strike_refused }
+      if was_struck { :taken_back } else if is_put { :put } else { :struck }
     }
     else => {
       tab.click("Previous pinhole")
@@ -124,7 +207,7 @@ fn Model.move_at_random(edit self, tab: BrowserTab, edit rng: Rng) -> Move {
 }
 
 fn Model.expect_table(self, tab: BrowserTab) {
-  (shape, known) = (@puzzle.lily, consequences(@marks))
+  (shape, known) = (@puzzle.lily, @known())
   squares = squares_of(shape)
   expect tab.texts(css(".square")) == squares.map(pair => symbol(pair, known))
   unmarked = squares.filter(pair => not @marks.has(pair) and not @marks.has(pair.flipped()))
@@ -144,24 +227,29 @@ fn symbol(pair: Pair, known: Set<Pair>) -> Text {
 }
 
 fn Model.expect_pinholes(self, tab: BrowserTab) {
-  (shape, known) = (@puzzle.lily, consequences(@marks))
-  var ticked = List<Text>(), crossed = List<Text>()
+  (shape, known) = (@puzzle.lily, @known())
+  var ticked = List<Text>(), crossed = List<Text>(), with_strikes = List<Text>()
   for at, pinhole in @puzzle.pinholes {
-    if allowed_stacks(shape, pinhole, known).is_empty() {
+    if @strikes.any(strike => strike.spot == pinhole.spot) { with_strikes.push("{at + 1}") }
+    stacks = stacks_left(shape, pinhole.spot, @strikes, known)
+    if not stacks.any(stack => pinhole.allows(shape, stack)) {
       crossed.push("{at + 1}")
-    } else if stacks_of(shape.petals_at(pinhole.spot), known).size == 1 {
+    } else if stacks.size == 1 {
       ticked.push("{at + 1}")
     }
   }
 
   expect tab.texts(css(".met .ordinal")) == ticked and tab.texts(css(".broken .ordinal")) == crossed
   expect text_of(tab, ".pin.chosen") == "{@chosen + 1}"
-  expect text_of(tab, ".caption").contains("goes against") == crossed.has("{@chosen + 1}")
-  pierced = @pierced()
-  stacks = stacks_of(pierced, known)
-  layers =
-    List.filled_by(pierced.size, at => pierced.filter(it => stacks.any(stack => stack[at] == it)))
-  expect text_of(tab, ".leaf").replace(" ", "") == layers.map(layer => spelled(layer)).join("|")
+  expect tab.texts(css(".pinhole:has(.strike-count) .ordinal")) == with_strikes
+  if tab.count(css(".caption.refusal")) == 0 {
+    expect text_of(tab, ".caption").contains("against this pinhole") == crossed.has("{@chosen + 1}")
+  }
+
+  layers = @layers()
+  expect unstruck_petals(tab) == layers.map(layer => spelled(layer)).join("|")
+  expect struck_petals(tab)
+    == List.filled_by(layers.size, at => spelled(@struck_from(at))).join("|")
 }
 
 test "the page agrees with a plain model after every move" {
@@ -173,7 +261,7 @@ test "the page agrees with a plain model after every move" {
 
   // Little follows from a table that's nearly empty, so it would seldom refuse a mark.
   for _ in 0..12 { model.follow_hint(tab) }
-  for _ in 0..80 {
+  for _ in 0..120 {
     _ = tried.add(model.move_at_random(tab, edit rng))
     model.expect_table(tab)
     model.expect_pinholes(tab)

@@ -2,7 +2,7 @@
 import random { Rng }
 import test_tabs { BrowserTab, css, open_tab, wait }
 
-import ./playing { mark, solution, text_of }
+import ./playing { mark, put, solution, strike, struck_petals, text_of }
 
 with test_tabs
 
@@ -219,4 +219,39 @@ test "a saved strike that no side view could show is left out" {
   expect text_of(tab, ".progress") == "0 of 20 pairs" and tab.is_disabled("Clear the table")
   tab.click("Hint")
   expect text_of(tab, ".note p").starts_with("Pinhole 1 settles I and J,")
+}
+
+test "another tab's strike shows here and clears Undo, though it settles no pair" {
+  (first, second) = (open_tab("/?level=deep&lily=7"), open_tab("/?level=deep&lily=7"))
+  strike(first, 1, "A")
+  strike(second, 2, "B")
+  expect struck_petals(first) == "A|B|" and text_of(first, ".progress") == "0 of 33 pairs"
+  expect first.is_disabled("Undo") and second.is_enabled("Undo")
+}
+
+test "a tab that was frozen can't erase the strike that another has made since" {
+  tab = open_tab("/")
+  mark(tab, "DC")
+  while_frozen(tab, other => strike(other, 1, "J"))
+  tab.click(each("K over L", "Strike pink I from the top layer", "Undo", "Clear the table"))
+  expect struck_petals(tab) == "J|" and text_of(tab, ".progress") == "2 of 20 pairs"
+  expect tab.is_disabled("Undo")
+}
+
+test "a strike or a put takes the lily out of the water, whichever tab it's made in" {
+  (first, second) = (open_tab("/"), open_tab("/"))
+  mark(first, solution)
+  first.click("Float the lily")
+  wait(2s)
+  expect first.count(css(".open-petal")) == 3
+  match each(0..3) {
+    0 => put(first, 1, "I")
+    1 => put(second, 1, "I")
+    // This is refused, which stops a float as a refused mark does.
+    else => strike(first, 1, "I")
+  }
+
+  wait(10s)
+  expect first.count(css(".open-petal")) == 0
+  expect first.attribute("Gentle", "aria-description") == "0 in bloom"
 }
