@@ -103,6 +103,15 @@ pub fn Reading.survivors(self, known: Order) -> List<List<Petal>> {
   @stacks.filter(stack => not contradicts(stack, known))
 }
 
+pub fn Reading.is_possible(self, known: Order) -> Bool {
+  claim result == @stacks.any(stack => agrees(stack, known))
+  claim every stacking: Stacking {
+    if @is_true_of(stacking) and known.is_true_of(stacking) { result }
+  }
+
+  @stacks.any(stack => not contradicts(stack, known))
+}
+
 fn contradicts(stack: [Petal], known: Order) -> Bool {
   for j in 0..stack.size {
     for i in 0..j {
@@ -135,10 +144,24 @@ pub spec fn Reading.is_spent(self, known: Order) -> Bool {
   }
 }
 
+// Whether the pinhole has nothing to add, or else no stack that's still possible.
+pub spec fn Reading.is_finished(self, known: Order) -> Bool {
+  if @stacks.any(stack => agrees(stack, known)) { @is_spent(known) }
+}
+
+// A pinhole with no stack would force a petal over itself, so one that's spent has a stack.
+pub proof fn keeps_a_stack(reading: Reading, known: Order, more: Order) {
+  require more.includes(known) and reading.is_spent(more)
+  claim reading.stacks.any(stack => agrees(stack, known))
+
+  prove not reading.forces(more, Pair { upper: 0, lower: 0 })
+}
+
 // The pairs that this pinhole settles, and that weren't known.
 pub fn Reading.findings(self, known: Order) -> List<Pair> {
   claim every pair in result { @forces(known, pair) and not known.has(pair) }
-  claim if result.is_empty() and @stacks.any(stack => agrees(stack, known)) { @is_spent(known) }
+  claim every pair in result { pair.upper != pair.lower and not known.has(pair.flipped()) }
+  claim if result.is_empty() { @is_finished(known) }
   claim every stacking: Stacking {
     if @is_true_of(stacking) and known.is_true_of(stacking) {
       every pair in result { stacking.has(pair) }
@@ -159,6 +182,28 @@ pub fn Reading.findings(self, known: Order) -> List<Pair> {
   pairs.filter(pair => not known.has(pair) and stacks.all(stack => has_pair(stack, pair)))
 }
 
+fn with_findings(known: Order, reading: Reading) -> Order {
+  claim result.includes(known)
+  claim if known.includes(result) { reading.is_finished(known) }
+  claim every other: Order {
+    if other.includes(known) and reading.is_spent(other) { other.includes(result) }
+  }
+
+  claim every stacking: Stacking {
+    if known.is_true_of(stacking) and reading.is_true_of(stacking) { result.is_true_of(stacking) }
+  }
+
+  found = reading.findings(known)
+  var more = copy known
+  for at, pair in found {
+    invariant more.includes(known) and if at == 0 { more == known } else { more.has(found[0]) }
+
+    _ = more.add(pair)
+  }
+
+  more
+}
+
 // All that the pinholes add to `start`. One may have more to say after another has been read, so
 // this goes round until none does.
 pub fn deduce(readings: [Reading], start: Order = Order()) -> Order {
@@ -168,6 +213,8 @@ pub fn deduce(readings: [Reading], start: Order = Order()) -> Order {
       result.is_true_of(stacking)
     }
   }
+
+  claim readings.all(reading => reading.is_finished(result))
 
   // Anyone who reads the pinholes until none has more to say, in any order, gets at least this far.
   claim every other: Order {
@@ -179,8 +226,11 @@ pub fn deduce(readings: [Reading], start: Order = Order()) -> Order {
   var known = copy start
   loop {
     before = copy known
-    for reading in readings {
-      for pair in reading.findings(known) { _ = known.add(pair) }
+    for at, reading in readings {
+      invariant known.includes(before)
+      invariant if before.includes(known) { readings[..at].all(it => it.is_finished(before)) }
+
+      known = with_findings(known, reading)
     }
 
     if known == before { return known }

@@ -52,7 +52,9 @@ pub view Help(on.close) {
     </ol>
     <details class="wide-only">
       <summary>"Keys"</summary>
-      <p>"Tab goes to the side view or the table, and the arrows move round it. Enter presses a petal or marks a square."</p>
+      <p>
+        "Tab goes to the side view or the table, and the arrows move round it. Enter presses a petal or marks a square."
+      </p>
       <shortcuts.Sheet commands={commands}/>
     </details>
     <footer><button class="primary" on.click={on.close()}>"Back to the lily"</button></footer>

@@ -1,7 +1,7 @@
 // The next step for a player who's stuck.
 import ./deduction { Reading, fits, lies_in }
 import ./lily { Pair, Petal }
-import ./pencil { is_left }
+import ./pencil { is_left, true_stack_is_left }
 import ./puzzle { Puzzle, is_stuck }
 import ./sheet { Sheet, are_right }
 import ./strikes { Strike }
@@ -95,8 +95,10 @@ fn lead_at(at: Size, puzzle: Puzzle, sheet: Sheet) -> Lead? {
 
   pinhole = puzzle.pinholes[at]
   reading = Reading(puzzle.lily, pinhole).without_struck(pinhole.spot, sheet.strikes)
-  pair = try reading.findings(sheet.order).first()
   spec true_stack = puzzle.answer.stack_at(puzzle.lily, pinhole.spot)
+  proof true_stack_is_left(puzzle.answer, puzzle.lily, pinhole.spot, sheet.strikes, sheet.order)
+  prove reading.stacks.has(true_stack)
+  pair = try reading.findings(sheet.order).first()
   prove lies_in(pair, true_stack)
   prove true_stack.has(pair.upper) and true_stack.has(pair.lower)
   prove puzzle.lily.covers(pair.upper, pinhole.spot)

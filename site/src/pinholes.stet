@@ -86,7 +86,8 @@ pub view CloseUp() {
     </header>
     <Layers/>
     // The note says this too, and announces it, but may be out of sight from here.
-    if game.notice is some(:strike_refused(stuck, tried_at)) and tried_at == attention.pinhole.spot {
+    if game.notice is some(:strike_refused(stuck, tried_at))
+        and tried_at == attention.pinhole.spot {
       <small class="caption refusal">{no_stack(game.pinhole_at(stuck.spot))}</small>
     } else {
       <small class="muted caption">

@@ -1,10 +1,12 @@
 // The player's table and side views. They ink some pairs and strike some petals, and whatever
 // follows from those is penciled in for them.
-import ./deduction { fits }
+import ./deduction { fits, keeps_a_stack }
 import ./facts { Pinhole }
 import ./lily { Lily, Pair, Petal, Spot }
 import ./order { Order }
-import ./pencil { NoStack, is_left, penciled, unstruck }
+import ./pencil {
+  NoStack, is_left, is_worked_out, penciled, stays_worked_out, true_stack_is_left, unstruck,
+}
 import ./stacking { Stacking }
 import ./strikes { Strike }
 
@@ -15,6 +17,13 @@ pub type Sheet {
   pub readonly order: Order,
 }
   claim every mark in @marks { @order.has(mark) }
+  // All that follows is penciled in, and nothing else is.
+  claim is_worked_out(@order, @lily, @strikes)
+  claim every other: Order {
+    if @marks.all(mark => other.has(mark)) and is_worked_out(other, @lily, @strikes) {
+      other.includes(@order)
+    }
+  }
   // If the marks and strikes are right, so is the pencil.
   claim every stacking: Stacking {
     if are_right(@lily, @marks, @strikes, stacking) { @order.is_true_of(stacking) }
@@ -23,6 +32,19 @@ pub type Sheet {
 // Whether a lily that's folded this way has all of these marks, and goes against no strike.
 pub spec fn are_right(lily: Lily, marks: [Pair], strikes: [Strike], stacking: Stacking) -> Bool {
   marks.all(mark => stacking.has(mark)) and not strikes.any(it => it.is_wrong(lily, stacking))
+}
+
+// The table depends only on which marks and strikes there are, and not on their order or on what's
+// been taken back.
+pub proof fn same_work_same_table(a: Sheet, b: Sheet) {
+  require a.lily == b.lily
+  require every mark: Pair { a.marks.has(mark) == b.marks.has(mark) }
+  require every strike: Strike { a.strikes.has(strike) == b.strikes.has(strike) }
+  claim every pair: Pair { a.order.has(pair) == b.order.has(pair) }
+
+  stays_worked_out(a.order, a.lily, a.strikes, b.strikes)
+  stays_worked_out(b.order, b.lily, b.strikes, a.strikes)
+  prove a.order.includes(b.order) and b.order.includes(a.order)
 }
 
 // Each petal would lie over the next, and the last is the first again.
@@ -38,6 +60,18 @@ pub fn Sheet.of(lily: Lily, marks: [Pair], strikes: [Strike]) -> Sheet {
     if marks.all(mark => order.has(mark)) { result.marks == marks }
   }
 
+  claim every order: Order {
+    if marks.all(mark => order.has(mark)) and is_worked_out(order, lily, strikes) {
+      result.strikes == strikes
+    }
+  }
+
+  claim every stacking: Stacking {
+    if are_right(lily, marks, strikes, stacking) {
+      result.marks == marks and result.strikes == strikes
+    }
+  }
+
   (kept, inked) = without_circles(marks)
   order = penciled(lily, strikes, inked) catch stuck {
     return Sheet.of(lily, marks, strikes.filter(strike => strike.spot != stuck.spot))
@@ -48,6 +82,19 @@ pub fn Sheet.of(lily: Lily, marks: [Pair], strikes: [Strike]) -> Sheet {
 
 // The marks that close no circle, and what follows from them alone.
 fn without_circles(marks: [Pair]) -> (List<Pair>, Order) {
+  claim every mark in result.0 { marks.has(mark) and result.1.has(mark) }
+  claim every order: Order {
+    if marks.all(mark => order.has(mark)) { result.0 == marks }
+  }
+
+  claim every order: Order {
+    if result.0.all(mark => order.has(mark)) { order.includes(result.1) }
+  }
+
+  claim every stacking: Stacking {
+    if result.0.all(mark => stacking.has(mark)) { result.1.is_true_of(stacking) }
+  }
+
   var kept = List<Pair>(), known = Order()
   for at, mark in marks {
     invariant every order: Order {
@@ -71,7 +118,9 @@ pub fn Sheet.without_strike(self, strike: Strike) -> Sheet {
   claim result.lily == @lily and result.marks == @marks
   claim result.strikes == @strikes.filter(other => other != strike)
 
-  Sheet.of(@lily, @marks, @strikes.filter(other => other != strike))
+  rest = @strikes.filter(other => other != strike)
+  proof stays_worked_out(@order, @lily, @strikes, rest)
+  Sheet.of(@lily, @marks, rest)
 }
 
 // Inks a pair, in place of its opposite if that was inked.
@@ -81,12 +130,22 @@ pub fn Sheet.inked(self, pair: Pair) -> Sheet fails Circle | NoStack {
     result.lily == @lily and result.marks == others + [pair] and result.strikes == @strikes
   }
 
+  // It's refused only if every table with these marks has a circle or a pinhole with no stack.
+  claim every other: Order {
+    if other.has(pair)
+        and others.all(mark => other.has(mark))
+        and is_worked_out(other, @lily, @strikes) {
+      succeeds
+    }
+  }
+
   // A mark is never refused if some way of folding the lily has it along with the rest.
   claim every stacking: Stacking {
     if stacking.has(pair) and are_right(@lily, others, @strikes, stacking) { succeeds }
   }
 
   (rest, from_rest) = without_circles(@marks.filter(mark => mark != pair.flipped()))
+  prove others.all(mark => @order.has(mark)) and rest == others
   var inked = copy from_rest
   if not inked.add(pair) {
     fail Circle { petals: [pair.upper] + @without(pair.flipped()).chain(pair.flipped()) }
@@ -102,6 +161,14 @@ pub fn Sheet.struck(self, added: [Strike]) -> Sheet fails NoStack {
     result.strikes == @strikes + added.filter(it => not @strikes.has(it))
   }
 
+  // They're refused only if every table with the marks has a pinhole with no stack.
+  claim every other: Order {
+    if @marks.all(mark => other.has(mark))
+        and is_worked_out(other, @lily, @strikes + added.filter(it => not @strikes.has(it))) {
+      succeeds
+    }
+  }
+
   // Strikes are never refused if some way of folding the lily allows them along with the rest.
   claim every stacking: Stacking {
     if are_right(@lily, @marks, @strikes + added, stacking) { succeeds }
@@ -109,6 +176,12 @@ pub fn Sheet.struck(self, added: [Strike]) -> Sheet fails NoStack {
 
   // By starting from the table as it stands, a strike that empties its own pinhole names that one.
   strikes = @strikes + added.filter(it => not @strikes.has(it))
+  prove every other: Order {
+    if is_worked_out(other, @lily, strikes) { is_worked_out(other, @lily, @strikes) }
+  } by {
+    stays_worked_out(other, @lily, strikes, @strikes)
+  }
+
   Sheet { ..self, strikes, order: penciled(@lily, strikes, @order) }
 }
 
@@ -128,10 +201,12 @@ pub fn Sheet.chain(self, pair: Pair) -> List<Petal> {
 }
 
 pub fn Sheet.stacks_left(self, spot: Spot) -> List<List<Petal>> {
+  claim result.size > 0
   claim every stack: List<Petal> {
     result.has(stack) == is_left(stack, @lily, spot, @strikes, @order)
   }
 
+  proof keeps_a_stack(unstruck(@lily, spot, @strikes), @order, @order)
   unstruck(@lily, spot, @strikes).survivors(@order)
 }
 
@@ -146,8 +221,20 @@ pub fn Sheet.layers(self, spot: Spot) -> List<List<Petal>> {
     }
   }
 
+  // If the marks and strikes are right, each layer shows the petal that's really there.
+  claim every stacking: Stacking {
+    if are_right(@lily, @marks, @strikes, stacking) {
+      every at, petal in stacking.stack_at(@lily, spot) { result[at].has(petal) }
+    }
+  } by {
+    true_stack_is_left(stacking, @lily, spot, @strikes, @order)
+  }
+
   pierced = @lily.petals_at(spot)
   stacks = @stacks_left(spot)
+  prove stacks.all(
+    stack => is_left(stack, @lily, spot, @strikes, @order) and stack.size == pierced.size
+  )
   List.filled_by(pierced.size, at => pierced.filter(it => stacks.any(stack => stack[at] == it)))
 }
 
@@ -157,6 +244,12 @@ pub type Standing = open | met | broken
 pub fn Sheet.standing(self, pinhole: Pinhole) -> Standing {
   claim (result != :broken) == any stack: List<Petal> {
     fits(stack, @lily, pinhole) and is_left(stack, @lily, pinhole.spot, @strikes, @order)
+  }
+
+  claim (result == :met) == any only: List<Petal> {
+    fits(only, @lily, pinhole) and every stack: List<Petal> {
+      is_left(stack, @lily, pinhole.spot, @strikes, @order) == (stack == only)
+    }
   }
 
   // Work that's right so far never gets a cross.
