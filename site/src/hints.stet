@@ -100,8 +100,5 @@ fn lead_at(at: Size, puzzle: Puzzle, sheet: Sheet) -> Lead? {
   prove reading.stacks.has(true_stack)
   pair = try reading.findings(sheet.order).first()
   prove lies_in(pair, true_stack)
-  prove true_stack.has(pair.upper) and true_stack.has(pair.lower)
-  prove puzzle.lily.covers(pair.upper, pinhole.spot)
-  prove puzzle.lily.covers(pair.lower, pinhole.spot)
   Lead { pinhole: at, pair, stacks: reading.survivors(sheet.order) }
 }

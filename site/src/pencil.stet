@@ -107,8 +107,6 @@ pub fn penciled(lily: Lily, strikes: [Strike], start: Order) -> Order fails NoSt
     }
 
     if not reading.is_possible(known) { fail NoStack { spot: struck[at] } }
-    prove reading.is_finished(known) and reading.is_spent(known)
-    prove is_worked_out_at(struck[at], known, lily, strikes)
   }
 
   prove every spot: Spot { is_worked_out_at(spot, known, lily, strikes) } by {

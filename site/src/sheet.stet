@@ -95,10 +95,18 @@ fn without_circles(marks: [Pair]) -> (List<Pair>, Order) {
     if result.0.all(mark => stacking.has(mark)) { result.1.is_true_of(stacking) }
   }
 
+  claim every stacking: Stacking {
+    if marks.all(mark => stacking.has(mark)) { result.0 == marks }
+  }
+
   var kept = List<Pair>(), known = Order()
   for at, mark in marks {
     invariant every order: Order {
       if marks.all(it => order.has(it)) { order.includes(known) and kept == marks[..at] }
+    }
+
+    invariant every stacking: Stacking {
+      if marks.all(it => stacking.has(it)) { known.is_true_of(stacking) and kept == marks[..at] }
     }
 
     if known.add(mark) { kept.push(mark) }
@@ -178,8 +186,6 @@ pub fn Sheet.struck(self, added: [Strike]) -> Sheet fails NoStack {
   strikes = @strikes + added.filter(it => not @strikes.has(it))
   prove every other: Order {
     if is_worked_out(other, @lily, strikes) { is_worked_out(other, @lily, @strikes) }
-  } by {
-    stays_worked_out(other, @lily, strikes, @strikes)
   }
 
   Sheet { ..self, strikes, order: penciled(@lily, strikes, @order) }
@@ -226,8 +232,6 @@ pub fn Sheet.layers(self, spot: Spot) -> List<List<Petal>> {
     if are_right(@lily, @marks, @strikes, stacking) {
       every at, petal in stacking.stack_at(@lily, spot) { result[at].has(petal) }
     }
-  } by {
-    true_stack_is_left(stacking, @lily, spot, @strikes, @order)
   }
 
   pierced = @lily.petals_at(spot)
