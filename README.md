@@ -20,7 +20,7 @@ It's written in Stet, whose pages are experimental. It has only been tried in Ch
   erase.
 - In the side view, choose Strike or Put, and press a petal. A strike rules it out of that layer at
   that pinhole, and it stays in sight until you press it again. A put strikes all the pinhole's
-  other petals from that layer, as one move.
+  other petals from that layer, as one move. S switches between them, and the arrows move round.
 - The *stacks left* at a pinhole are the orders of its petals that go against neither your table nor
   its strikes. Its facts play no part. A layer shows its struck petals, and those that are there in
   some stack left.
@@ -52,16 +52,24 @@ The files are in site/src. The proofs are about calls that return, so they don't
   (lily.stet). Which squares a petal covers, and the words for a fact, are only tested.
 - **Each pinhole settles something new.** Some overlapping pair could lie either way given the
   earlier pinholes, and only one way once this one is added (puzzle.stet).
-- **No guessing.** While your marks are right and a pair is open, some one pinhole settles another
-  pair (puzzle.stet, hints.stet).
+- **No guessing.** While your marks and strikes are right and a pair is open, some one pinhole
+  settles another pair (puzzle.stet, hints.stet).
 - **A lily suits its level.** Its thickest stack, its pairs and its hard pairs are within the limits
   under Choices (setter.stet). Counting the hard pairs is only tested.
-- **A fair table.** A mark isn't refused if some way of folding has it along with your others.
-  Erasing or turning over a mark leaves the others alone. If your marks are right, so is the pencil
-  (sheet.stet).
-- **Fair crosses.** A pinhole is crossed just when no stack fits both it and your table, so never
-  while your marks are right. The side view leaves no petal out of a layer that it could be in
-  (sheet.stet). The ticks, and that the side view shows no more petals than those, are only tested.
+- **Just the pencil that follows.** The table has your marks, every pinhole has a stack left, and
+  each pair that a pinhole's stacks left agree on is filled in. It's the smallest such table, so it
+  depends only on which marks and strikes you have, and not on their order. Every way of folding
+  that has your marks and strikes has the pencil too, so if they're right, so is it (sheet.stet,
+  pencil.stet).
+- **Fair moves.** A mark, strike or put is refused just when no such table has it along with the
+  rest, so never if some way of folding does. Erasing or turning over a mark, or taking back a
+  strike, leaves the other marks and strikes alone (sheet.stet). A put strikes just the pinhole's
+  other petals from that layer (strikes.stet). Which circle or pinhole a refusal names is only
+  tested.
+- **A fair side view.** A layer's unstruck petals are just those that are there in some stack left,
+  so while your work is right the true one is among them. A pinhole is crossed just when no stack
+  left fits it, so never while your work is right, and ticked just when one is left and it fits
+  (sheet.stet). That the page draws these, and the struck petals, is only tested.
 - **The flower follows your table.** Its order of drawing has every petal, and goes against none of
   your pairs (order.stet). That the page draws in that order is only tested.
 - **A fair float.** A full table snags if and only if it has an overlapping pair wrong, and the pair
@@ -69,14 +77,15 @@ The files are in site/src. The proofs are about calls that return, so they don't
   it, or in two waves, and unless there's a snag they all open (floating.stet). The page calls
   `bloom` only after a float with no snag (app.stet), which rests on Stet's experimental model of
   pages.
-- **Honest hints.** If a mark is wrong, the hint names a wrong one. Otherwise the pair that it gives
-  is right, has a square, and isn't in your table yet. The stacks behind its explanation are just
-  those that the named pinhole and your table allow, the true one is among them, and each has the
-  pair that way up. Hints run out only when the table is full and right (hints.stet).
-- **Saving keeps other work.** Saving one lily keeps the others' marks and blooms, and your place in
-  the other levels. New marks replace only the table that you were looking at, and never one that
-  has changed since (journal.stet). That's about the journal itself. What the page puts in it, and
-  reading and writing the browser's storage, are only tested.
+- **Honest hints.** If a mark is wrong, the hint names a wrong one, and failing that a wrong strike
+  if there is one. Otherwise the pair that it gives is right, has a square, and isn't in your table
+  yet. The stacks behind its explanation are just the stacks left that fit the named pinhole, the
+  true one is among them, and each has the pair that way up. Hints run out only when the table is
+  full and right (hints.stet).
+- **Saving keeps other work.** Saving one lily keeps the others' marks, strikes and blooms, and your
+  place in the other levels. New work replaces only the marks and strikes that you were looking at,
+  and never ones that have changed since (journal.stet). That's about the journal itself. What the
+  page puts in it, and reading and writing the browser's storage, are only tested.
 
 ## What's checked as it runs
 
@@ -93,20 +102,22 @@ plain.tests has a slow, plain version of the reasoning, for these tests to compa
 - That each number gives a lily, which suits its level and stays the same. The tests pin forty
   lilies of each level, and slow/every_lily.sh checks and pins all 29,997.
 - That a hint is the step with the fewest stacks, and lists each of them once.
-- Which petals open together, and the circle that a refusal names.
-- The ticks and the side view, on every table of one stack of four petals.
+- Which petals open together, and the circle or pinhole that a refusal names.
+- That a table saved before there were strikes still opens.
+- That at 360 pixels wide each petal of a stack of five is at least 44 pixels square, and a refusal
+  is on the screen wherever you tapped. That's in Chromium with a simulated touch screen.
 - That the flower, the side view and a hint's first words give nothing away. A view can't read the
   answer, since the compiler keeps the puzzle inside game.stet, but a hint holds its pair's answer
   before it's asked to show it.
-- That the keys can show all that pointing does, and that a tab plays as it would alone whatever
-  another does with other lilies.
+- That the keys can show all that pointing does and reach every petal of the side view, and that a
+  tab plays as it would alone whatever another does with other lilies.
 - All that the page draws and does, including passing the right lily and table to the rules, undo,
   links, saving and a second tab. Lilies of each level are filled in and floated, and random play
   is compared with the plain version after each move. As these tests run, two tested claims check
   that the open petals match what the page says, though a long test only samples them (game.stet).
 
-A test checks that style.css gives each paper the color that it's called. Nothing else checks how
-the style sheets look, or the animation.
+A test checks that style.css gives each paper the color that it's called. Apart from that and the
+phone's tests, nothing checks how the style sheets look, or the animation.
 
 ## Choices
 
@@ -128,6 +139,9 @@ The brief leaves these open.
 - Pressing a struck petal takes that one strike back, whether Strike or Put is chosen. A put that
   has nothing left to strike isn't a move, so Undo gains no step.
 - If a strike leaves its own pinhole with no stack, that's the pinhole that the note names.
+- The side view repeats the note about a refused strike or put. That, and the note about a refused
+  mark, stay at the foot of the screen while their own place is below it.
+- Saved strikes that the page couldn't have made are left out, as such marks are.
 
 The owner has settled these, and the levels' limits above.
 
@@ -145,5 +159,9 @@ The page uses the starter's look, icons, dialog, tooltips, shortcuts and extra/u
 - extra/data_table's views. The table is a square of buttons and not a list of records, so it mustn't
   be sorted or turn into cards on a phone. Its arrow keys do use extra/data_table/cells.
 - extra/sortable. Dragging a stack into order would commit you to pairs that you don't know yet.
-- Toasts. Hints and refusals have to stay beside the table while you think about them.
-- Tabs and menus. The levels are three of the look's segmented buttons, with no panels of their own.
+- Toasts. Hints and refusals have to stay beside the table or the side view while you think about
+  them, and go with your next move.
+- Tabs and menus. The levels, and Strike and Put, are the look's segmented buttons, with no panels of
+  their own.
+- widgets/list_keys. It goes along one list, and in the side view Up and Down have to find the
+  nearest petal in a layer that has gaps.
