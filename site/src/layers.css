@@ -10,7 +10,7 @@
 .candidate:hover { background: #17353a1a }
 .candidate > span { display: grid }
 .candidate.struck > span { opacity: 0.65 }
-.candidate.struck::after { content: ""; position: absolute; width: 2.1rem; border-top: 1.5px solid #7a2412; rotate: -40deg }
+.candidate.struck::after { content: ""; position: absolute; width: 2.1rem; border-top: 2px solid #7a2412; rotate: -40deg }
 
 @media (width < 44rem), (pointer: coarse) {
   .layer { grid-template-columns: 3.2rem 1fr }
