@@ -11,6 +11,12 @@ the lily. If you're right it opens layer by layer, and if not, a petal snags.
 
 It's written in Stet, whose pages are experimental. It has only been tried in Chromium.
 
+## A question for the owner
+
+What should a link do if you already have a different table on that lily? For now the link's table
+takes its place, as one move. The page says so, and Undo brings yours back. But as with Clear, yours
+is gone once you reload or go to another lily. The page could ask first instead.
+
 ## Playing
 
 - Choose a pinhole to see its petals on the flower, in the table and from the side. Point at a
@@ -37,6 +43,13 @@ It's written in Stet, whose pages are experimental. It has only been tried in Ch
 - Gentle, Tricky and Deep lilies have stacks of up to three, four and five petals. Each level has
   9,999. The address names the lily, so you can send it to a friend, and the browser keeps your
   tables and your place in each level.
+- Copy link copies a link to the lily with just your marks and strikes, right or wrong, or shows it
+  if the browser won't copy. With none, it's the lily's plain link. Copying isn't a move, and a lily
+  that's afloat stays afloat. A link has no spaces, quotes or brackets, and at most 1,000
+  characters.
+- Whoever opens the link can play on from that table, which is saved like any other. Undo's steps
+  and blooms don't travel. If the table can't be read, the page says so, and the lily opens as its
+  plain link would.
 - The folded flower is drawn as your table has it, so it doesn't give the answer away. Only a pair
   that has snagged is shown as it really lies, in front of the rest.
 
@@ -142,6 +155,11 @@ The brief leaves these open.
 - The side view repeats the note about a refused strike or put. That, and the note about a refused
   mark, stay at the foot of the screen while their own place is below it.
 - Saved strikes that the page couldn't have made are left out, as such marks are.
+- Once a link has opened, the address names only the lily, so reloading keeps your later moves.
+- A link's table is read whole or not at all. It can't be read if it's been cut short or changed, is
+  for another lily, or is one that the page would have refused.
+- A link doesn't carry the order of your moves. So if several are wrong, a friend's hint may name a
+  different one first.
 
 The owner has settled these, and the levels' limits above.
 
