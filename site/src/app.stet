@@ -1,4 +1,5 @@
 import widgets/shortcuts
+import widgets/toasts
 import widgets/tooltips
 
 import ./attention
@@ -45,6 +46,7 @@ view Page() {
     <Worksheet/>
     <PinholeList/>
     if @shows_help { <Help on.close={@shows_help = false}/> }
+    <toasts.ToastList/>
     <tooltips.Tooltips/>
   </main>
 }

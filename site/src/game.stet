@@ -2,6 +2,7 @@
 import router
 import storage
 import extra/undo
+import widgets/toasts
 
 import ./floating { float }
 import ./hints { Hint, Lead, next_hint }
@@ -11,6 +12,7 @@ import ./pencil { NoStack }
 import ./setter { Level, Number, puzzle_for }
 import ./sheet { Circle, Sheet }
 import ./strikes { Strike, strikes_to_put }
+import ./table_code { code_for, sheet_from }
 
 const soaking_time = 1500ms
 const wave_time = 1s
@@ -30,6 +32,9 @@ pub type Notice =
 live saved = storage.slot("journal", Journal {}, on.outside_change: catch_up())
 
 pub var id = linked_lily() else @saved.value.latest()
+
+// This is kept for `open_linked_table`, since the address soon loses it.
+var linked_table = router.query("table")
 
 // The saved marks and strikes that Undo, the note and the float are about.
 var seen_work = @saved.value.entry(@id).work()
@@ -53,6 +58,7 @@ pub live sheet = Sheet.of(
 
 pub live pair_count = @lily.pairs().size
 pub live filled_count = @pair_count - @sheet.order.open_pairs(@lily).size
+pub live is_blank = @sheet.marks.is_empty() and @sheet.strikes.is_empty()
 pub live is_complete = @filled_count == @pair_count
 pub live is_afloat = @notice is some(:floating | :snagged(_) | :bloomed)
 pub live is_in_bloom = @notice is some(:bloomed)
@@ -94,11 +100,35 @@ fn linked_lily() -> LilyId? {
   LilyId { level, number: try Number.of(number) }
 }
 
-// The address always names the lily, so that it can be sent to a friend.
+// The address always names the lily, so that it can be sent to a friend. It doesn't keep a link's
+// table, or reloading would undo the moves made since.
 task keep_address {
   restart on @id
 
   router.replace("?level={@id.level.name}&lily={@id.number}")
+}
+
+task open_linked_table {
+  code = @linked_table else return
+  linked = sheet_from(code, @id, @lily, @pinholes) else {
+    toasts.show("The table in that link couldn’t be read.", kind: :warning, duration: 0s)
+    return
+  }
+
+  if @is_blank {
+    set_work(work_on(linked))
+  } else if code != code_for(@id, @pinholes, @sheet) {
+    write(work_on(linked))
+    offer_own_table()
+  }
+}
+
+// The offer is withdrawn once the table changes, since one Undo would no longer do it.
+action offer_own_table() {
+  skip if running
+
+  text = "The link’s table has taken the place of yours."
+  if await toasts.show_with_button(text, "Bring mine back", duration: 0s) { step_back() }
 }
 
 pub fn open(chosen: LilyId) {
@@ -120,6 +150,7 @@ fn catch_up() {
 fn start_afresh() {
   @seen_work = @journal.entry(@id).work()
   @history.clear()
+  offer_own_table.stop()
   fold_up()
 }
 
@@ -187,6 +218,7 @@ fn set_work(work: Work) {
   (current, seen) = (@id, @seen_work)
   @saved.change(it => it.replace_work(current, seen, work))
   @seen_work = @journal.entry(@id).work()
+  offer_own_table.stop()
   fold_up()
 }
 

@@ -41,7 +41,7 @@ pub view Worksheet() {
         class="ghost icon"
         aria-label="Clear the table"
         data-tip="Clear the table"
-        disabled={game.sheet.marks.is_empty() and game.sheet.strikes.is_empty()}
+        disabled={game.is_blank}
         on.click={game.clear()}
       >
         <Icon name={icons.eraser}/>

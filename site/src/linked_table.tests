@@ -1,0 +1,109 @@
+// Opening a link that holds a table.
+import test_tabs { BrowserTab, css, open_tab, wait }
+
+import ./playing { choose_pinhole, mark, solution, strike, struck_petals, text_of }
+
+with test_tabs
+
+const plain_link = "/?level=gentle&lily=1"
+
+// I over J and D over C, with G put in the top layer of pinhole 4.
+const code = "00800000040000060000000000000037c56bfd"
+const link = "{plain_link}&table={code}"
+
+const unreadable = "The table in that link couldn’t be read."
+const replaced = "The link’s table has taken the place of yours."
+
+fn progress(tab: BrowserTab) -> Text { text_of(tab, ".progress") }
+
+test "a link's table is saved like any other, and reloading keeps the moves made since" {
+  tab = open_tab(link)
+  expect progress(tab) == "4 of 20 pairs" and tab.address() == plain_link
+  expect tab.is_disabled("Undo") and tab.count(css(".toast")) == 0
+  expect progress(open_tab("/")) == "4 of 20 pairs"
+  mark(tab, "KL")
+  tab.reload()
+  expect progress(tab) == "5 of 20 pairs"
+}
+
+test "a table that can't be read is reported, and the lily opens as its plain link would" {
+  damaged = "{plain_link}&table={each("!!!", "", code[..30], "{code}.", "%ff")}"
+  tab = open_tab(damaged)
+  expect progress(tab) == "0 of 20 pairs" and tab.address() == plain_link
+  wait(1m)
+  expect tab.is_visible(unreadable)
+  mark(tab, "KL")
+  tab.visit(damaged)
+  expect progress(tab) == "1 of 20 pairs" and tab.is_visible(unreadable) and tab.is_disabled("Undo")
+  tab.reload()
+  expect not tab.is_visible(unreadable)
+}
+
+test "a link's table never goes on another lily" {
+  tab = open_tab("/?level=gentle&lily=2")
+  mark(tab, "AB")
+  tab.visit("/?{each("level=gentle&lily=2", "level=gentle&lily=0", "lily=1")}&table={code}")
+  expect progress(tab) == "1 of 18 pairs" and tab.is_visible(unreadable)
+}
+
+test "a link takes the place of your own table as one move, and says so" {
+  tab = open_tab("/")
+  mark(tab, "KL")
+  strike(tab, 1, "I")
+  tab.visit(link)
+  wait(1m)
+  expect progress(tab) == "4 of 20 pairs" and tab.is_visible(replaced)
+  tab.click(each("Bring mine back", "Undo"))
+  expect not tab.is_visible(replaced) and tab.is_disabled("Undo") and tab.is_enabled("Redo")
+  tab.reload()
+  expect progress(tab) == "2 of 20 pairs" and struck_petals(tab) == "I|"
+}
+
+test "the offer of your own table goes once one Undo wouldn't bring it back" {
+  tab = open_tab("/")
+  mark(tab, "KL")
+  tab.visit(link)
+  tab.click("Hint")
+  expect tab.is_visible("Bring mine back")
+  match each(0..3) {
+    0 => mark(tab, "BA")
+    1 => tab.click("Next lily")
+    else => mark(open_tab("/"), "BA")
+  }
+
+  expect not tab.is_visible("Bring mine back")
+}
+
+test "a link to the table that you already have isn't a move, whatever order you made it in" {
+  tab = open_tab("/")
+  choose_pinhole(tab, 4)
+  strike(tab, 1, "FE")
+  mark(tab, "IJ DC")
+  tab.visit(link)
+  expect progress(tab) == "4 of 20 pairs" and tab.is_disabled("Undo")
+  expect tab.count(css(".toast")) == 0
+}
+
+test "a link keeps your blooms and other lilies, and your other tab follows it" {
+  tab = open_tab("/?level=deep&lily=7")
+  mark(tab, "CB")
+  tab.click("Gentle")
+  mark(tab, solution)
+  tab.click("Float the lily")
+  wait(10s)
+  linked = open_tab(link)
+  expect progress(tab) == "4 of 20 pairs" and tab.count(css(".open-petal")) == 0
+  expect linked.attribute("Gentle", "aria-description") == "1 in bloom"
+  linked.click("Bring mine back")
+  expect progress(tab) == "20 of 20 pairs"
+  linked.click("Deep")
+  expect progress(linked) == "1 of 33 pairs"
+}
+
+test "a link opens when nothing can be saved" {
+  tab = open_tab("/")
+  tab.set_storage_full(true)
+  tab.visit(link)
+  expect progress(tab) == "4 of 20 pairs"
+  expect tab.is_visible("Your changes couldn't be saved on this device.")
+}
