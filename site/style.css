@@ -36,7 +36,7 @@ h2 { font-family: var(--font-heading); font-size: 1.3rem; font-weight: 600 }
 .masthead hgroup { margin-inline-end: auto }
 
 .help h2 { outline: none }
-.help li, .help h2 + p { margin-block-start: 0.6rem }
+.help li, .help h2 + p, .help ol + p { margin-block-start: 0.6rem }
 
 @media (width < 66rem) {
   main { grid-template-columns: repeat(2, minmax(0, 1fr)) }

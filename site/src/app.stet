@@ -3,6 +3,7 @@ import widgets/toasts
 import widgets/tooltips
 
 import ./attention
+import ./copy_link { BrowserCopier, Copier }
 import ./floating { Opening }
 import ./game
 import ./help { Help, Shortcut, commands }
@@ -11,6 +12,8 @@ import ./picker { Picker }
 import ./pinholes { CloseUp, PinholeList }
 import ./pond { Pond }
 import ./worksheet { Worksheet, show_hint }
+
+with Copier = BrowserCopier {}
 
 // No handler can make a lily bloom unless it has floated it, and nothing snagged.
 claim before game.bloom() { floating.float returned Opening { snag: none, .. } }

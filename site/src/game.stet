@@ -105,7 +105,15 @@ fn linked_lily() -> LilyId? {
 task keep_address {
   restart on @id
 
-  router.replace("?level={@id.level.name}&lily={@id.number}")
+  router.replace(plain_query())
+}
+
+fn plain_query() -> Href { "?level={@id.level.name}&lily={@id.number}" }
+
+// The part of a link that names this lily, and the table as it stands.
+pub fn link_query() -> Text {
+  table_part = if @is_blank { "" } else { "&table={code_for(@id, @pinholes, @sheet)}" }
+  "{plain_query()}{table_part}"
 }
 
 task open_linked_table {

@@ -50,6 +50,10 @@ pub view Help(on.close) {
       </li>
       <li><b>"Float the lily."</b>" If your table is right, it blooms."</li>
     </ol>
+    <p>
+      <b>"Copy link"</b>
+      " copies a link to this lily with your marks and strikes. Send it to a friend, or open it on another device and play on."
+    </p>
     <details class="wide-only">
       <summary>"Keys"</summary>
       <p>

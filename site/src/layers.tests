@@ -1,25 +1,11 @@
 // The first lily's pinholes and stacks are written out in setter.tests.
 import test_tabs { BrowserTab, css, open_tab, wait }
 
-import ./playing { choose_pinhole, mark, put, strike, struck_petals, text_of, unstruck_petals }
+import ./playing {
+  choose_pinhole, mark, pencil, progress, put, strike, struck_petals, text_of, unstruck_petals,
+}
 
 with test_tabs
-
-fn progress(tab: BrowserTab) -> Text { text_of(tab, ".progress").replace(" pairs", "") }
-
-// Such as "GE GF", for G over E and G over F.
-fn pencil(tab: BrowserTab) -> Text {
-  var found = List<Text>()
-  for upper in 0..12 {
-    for lower in 0..12 {
-      if tab.count(css("#square-{upper}-{lower}.penciled.over")) > 0 {
-        found.push("{letter(upper)}{letter(lower)}")
-      }
-    }
-  }
-
-  found.join(" ")
-}
 
 fn names_pinhole(tab: BrowserTab, number: Int) -> Bool {
   text_of(tab, ".note.trouble p")

@@ -1,7 +1,7 @@
 // Opening a link that holds a table.
-import test_tabs { BrowserTab, css, open_tab, wait }
+import test_tabs { css, open_tab, wait }
 
-import ./playing { choose_pinhole, mark, solution, strike, struck_petals, text_of }
+import ./playing { choose_pinhole, mark, progress, solution, strike, struck_petals }
 
 with test_tabs
 
@@ -14,27 +14,25 @@ const link = "{plain_link}&table={code}"
 const unreadable = "The table in that link couldn’t be read."
 const replaced = "The link’s table has taken the place of yours."
 
-fn progress(tab: BrowserTab) -> Text { text_of(tab, ".progress") }
-
 test "a link's table is saved like any other, and reloading keeps the moves made since" {
   tab = open_tab(link)
-  expect progress(tab) == "4 of 20 pairs" and tab.address() == plain_link
+  expect progress(tab) == "4 of 20" and tab.address() == plain_link
   expect tab.is_disabled("Undo") and tab.count(css(".toast")) == 0
-  expect progress(open_tab("/")) == "4 of 20 pairs"
+  expect progress(open_tab("/")) == "4 of 20"
   mark(tab, "KL")
   tab.reload()
-  expect progress(tab) == "5 of 20 pairs"
+  expect progress(tab) == "5 of 20"
 }
 
 test "a table that can't be read is reported, and the lily opens as its plain link would" {
   damaged = "{plain_link}&table={each("!!!", "", code[..30], "{code}.", "%ff")}"
   tab = open_tab(damaged)
-  expect progress(tab) == "0 of 20 pairs" and tab.address() == plain_link
+  expect progress(tab) == "0 of 20" and tab.address() == plain_link
   wait(1m)
   expect tab.is_visible(unreadable)
   mark(tab, "KL")
   tab.visit(damaged)
-  expect progress(tab) == "1 of 20 pairs" and tab.is_visible(unreadable) and tab.is_disabled("Undo")
+  expect progress(tab) == "1 of 20" and tab.is_visible(unreadable) and tab.is_disabled("Undo")
   tab.reload()
   expect not tab.is_visible(unreadable)
 }
@@ -43,7 +41,7 @@ test "a link's table never goes on another lily" {
   tab = open_tab("/?level=gentle&lily=2")
   mark(tab, "AB")
   tab.visit("/?{each("level=gentle&lily=2", "level=gentle&lily=0", "lily=1")}&table={code}")
-  expect progress(tab) == "1 of 18 pairs" and tab.is_visible(unreadable)
+  expect progress(tab) == "1 of 18" and tab.is_visible(unreadable)
 }
 
 test "a link takes the place of your own table as one move, and says so" {
@@ -52,11 +50,11 @@ test "a link takes the place of your own table as one move, and says so" {
   strike(tab, 1, "I")
   tab.visit(link)
   wait(1m)
-  expect progress(tab) == "4 of 20 pairs" and tab.is_visible(replaced)
+  expect progress(tab) == "4 of 20" and tab.is_visible(replaced)
   tab.click(each("Bring mine back", "Undo"))
   expect not tab.is_visible(replaced) and tab.is_disabled("Undo") and tab.is_enabled("Redo")
   tab.reload()
-  expect progress(tab) == "2 of 20 pairs" and struck_petals(tab) == "I|"
+  expect progress(tab) == "2 of 20" and struck_petals(tab) == "I|"
 }
 
 test "the offer of your own table goes once one Undo wouldn't bring it back" {
@@ -80,7 +78,7 @@ test "a link to the table that you already have isn't a move, whatever order you
   strike(tab, 1, "FE")
   mark(tab, "IJ DC")
   tab.visit(link)
-  expect progress(tab) == "4 of 20 pairs" and tab.is_disabled("Undo")
+  expect progress(tab) == "4 of 20" and tab.is_disabled("Undo")
   expect tab.count(css(".toast")) == 0
 }
 
@@ -92,18 +90,18 @@ test "a link keeps your blooms and other lilies, and your other tab follows it" 
   tab.click("Float the lily")
   wait(10s)
   linked = open_tab(link)
-  expect progress(tab) == "4 of 20 pairs" and tab.count(css(".open-petal")) == 0
+  expect progress(tab) == "4 of 20" and tab.count(css(".open-petal")) == 0
   expect linked.attribute("Gentle", "aria-description") == "1 in bloom"
   linked.click("Bring mine back")
-  expect progress(tab) == "20 of 20 pairs"
+  expect progress(tab) == "20 of 20"
   linked.click("Deep")
-  expect progress(linked) == "1 of 33 pairs"
+  expect progress(linked) == "1 of 33"
 }
 
 test "a link opens when nothing can be saved" {
   tab = open_tab("/")
   tab.set_storage_full(true)
   tab.visit(link)
-  expect progress(tab) == "4 of 20 pairs"
+  expect progress(tab) == "4 of 20"
   expect tab.is_visible("Your changes couldn't be saved on this device.")
 }

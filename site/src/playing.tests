@@ -1,7 +1,7 @@
 // Steps and questions that the page tests share.
 import test_tabs { BrowserTab, css }
 
-import ./lily { Pair }
+import ./lily { Pair, letter }
 import ./samples { named }
 
 // "AB CD" presses "A over B" and "C over D".
@@ -21,6 +21,22 @@ pub fn drawn_from_the_top(tab: BrowserTab) -> Text {
   })
 
   letters.reversed().join("")
+}
+
+pub fn progress(tab: BrowserTab) -> Text { text_of(tab, ".progress").replace(" pairs", "") }
+
+// Such as "GE GF", for G over E and G over F.
+pub fn pencil(tab: BrowserTab) -> Text {
+  var found = List<Text>()
+  for upper in 0..12 {
+    for lower in 0..12 {
+      if tab.count(css("#square-{upper}-{lower}.penciled.over")) > 0 {
+        found.push("{letter(upper)}{letter(lower)}")
+      }
+    }
+  }
+
+  found.join(" ")
 }
 
 pub fn press(tab: BrowserTab, pair: Pair) { tab.click(css("#square-{pair.upper}-{pair.lower}")) }

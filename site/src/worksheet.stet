@@ -2,6 +2,7 @@
 import icons { Icon }
 
 import ./attention
+import ./copy_link { CopyLink }
 import ./game
 import ./hints { Hint }
 import ./lily { letter }
@@ -46,6 +47,7 @@ pub view Worksheet() {
       >
         <Icon name={icons.eraser}/>
       </button>
+      <CopyLink/>
       if not game.is_in_bloom {
         <button class="ghost" on.click={show_hint()}><Icon name={icons.lightbulb}/>"Hint"</button>
       }
