@@ -40,6 +40,9 @@ h2 { font-family: var(--font-heading); font-size: 1.3rem; font-weight: 600 }
 
 @media (width < 66rem) {
   main { grid-template-columns: repeat(2, minmax(0, 1fr)) }
+
+  /* At the foot of the screen, a toast would hide a refusal. */
+  .toasts { --toasts-inset: 1rem 1rem auto auto }
 }
 
 @media (width < 44rem) {

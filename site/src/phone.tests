@@ -1,4 +1,4 @@
-// The side view and refusals on a phone that's 360 pixels wide.
+// The side view, refusals and links on a phone that's 360 pixels wide.
 import test_tabs { BrowserTab, css, open_blank_tab }
 
 import ./playing { choose_pinhole, mark, strike, struck_petals, text_of }
@@ -73,4 +73,24 @@ test "a refused mark is seen from wherever it was tapped" {
   tap_at(tab, "#square-0-1", each(0, 400))
   expect text_of(tab, ".note.trouble").contains(if is_circle { "circle" } else { "pinhole 1." })
   expect is_on_screen(tab, ".note p")
+}
+
+test "Copy link fits, and works by touch" {
+  tab = open_phone()
+  mark(tab, "CB")
+  tap_at(tab, ".worksheet .tools > :nth-child(4)", 0)
+  expect (tab.copied() else "").contains("?level=deep&lily=7&table=")
+  expect text_of(tab, ".toast").contains("Link copied.") and is_on_screen(tab, ".toast")
+  box = tab.bounding_box("Copy link")
+  expect box.x + box.width <= 360.0 and box.height >= 44.0
+  expect not tab.overflows_horizontally(css("html"))
+}
+
+test "word of a link that can't be read is on the first screen, and doesn't hide a refusal" {
+  tab = open_phone()
+  tab.visit("/?level=deep&lily=7&table=!!!")
+  expect is_on_screen(tab, ".toast")
+  mark(tab, "BC CD DE EK KL LA")
+  tap_at(tab, "#square-0-1", 0)
+  expect not tab.bounding_box(css(".toast")).overlaps(tab.bounding_box(css(".note.trouble")))
 }

@@ -51,10 +51,12 @@ pub view Worksheet() {
       if not game.is_in_bloom {
         <button class="ghost" on.click={show_hint()}><Icon name={icons.lightbulb}/>"Hint"</button>
       }
-      <FloatButton/>
-      if game.is_in_bloom {
-        <button class="primary" on.click={picker.skip_by(1)}>"Try another"</button>
-      }
+      <div class="row end">
+        <FloatButton/>
+        if game.is_in_bloom {
+          <button class="primary" on.click={picker.skip_by(1)}>"Try another"</button>
+        }
+      </div>
     </div>
     <div
       class="note"
@@ -81,7 +83,6 @@ view FloatButton() {
   }
 
   <button
-    class="end"
     class.primary={not game.is_afloat}
     disabled={not game.is_complete}
     on.click={press()}
