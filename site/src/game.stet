@@ -53,7 +53,7 @@ pub live pinholes = @puzzle.pinholes
 pub live sheet = Sheet.of(
   @lily,
   @journal.entry(@id).marks.filter(it => @lily.overlaps(it.upper, it.lower)),
-  @journal.entry(@id).strikes.filter(it => is_in_a_side_view(it)),
+  @journal.entry(@id).strikes.filter(it => it.is_in_a_side_view(@lily, @pinholes)),
 )
 
 pub live pair_count = @lily.pairs().size
@@ -85,13 +85,6 @@ pub fn pinhole_at(spot: Spot) -> Size {
 
 pub fn strike_count(pinhole: Size) -> Int {
   @sheet.strikes.count(strike => strike.spot == @pinholes[pinhole].spot)
-}
-
-fn is_in_a_side_view(strike: Strike) -> Bool {
-  pierced = @lily.petals_at(strike.spot)
-  @pinholes.any(pinhole => pinhole.spot == strike.spot)
-    and pierced.has(strike.petal)
-    and strike.layer < pierced.size
 }
 
 fn linked_lily() -> LilyId? {

@@ -1,6 +1,7 @@
 // What the player can write in the side view: that a petal isn't in some layer at a pinhole.
 import json { Json }
 
+import ./facts { Pinhole }
 import ./lily { Lily, Petal, Spot }
 import ./stacking { Stacking }
 
@@ -11,6 +12,11 @@ pub Strike is Json
 // Whether the petal really is in that layer.
 pub fn Strike.is_wrong(self, lily: Lily, stacking: Stacking) -> Bool {
   stacking.stack_at(lily, @spot).get(@layer) == @petal
+}
+
+pub fn Strike.is_in_a_side_view(self, lily: Lily, pinholes: [Pinhole]) -> Bool {
+  pierced = lily.petals_at(@spot)
+  pinholes.any(pinhole => pinhole.spot == @spot) and pierced.has(@petal) and @layer < pierced.size
 }
 
 // Whether a stack at this spot has a petal in a layer that it's struck from there.

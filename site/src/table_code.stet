@@ -9,20 +9,47 @@ import crc
 import ./facts { Pinhole }
 import ./journal { LilyId }
 import ./lily { Lily, Pair, Petal, Spot }
-import ./sheet { Sheet }
+import ./pencil { stays_worked_out }
+import ./sheet { Sheet, same_work_same_table }
 import ./strikes { Strike }
 
 // Somewhere on the page that the player can write.
 type Place = mark(Pair) | strike(Strike)
 
 fn places_on(lily: Lily, pinholes: [Pinhole]) -> List<Place> {
+  claim every pair: Pair {
+    result.has(:mark(pair)) == lily.overlaps(pair.upper, pair.lower)
+  }
+
+  claim every strike: Strike {
+    result.has(:strike(strike)) == strike.is_in_a_side_view(lily, pinholes)
+  }
+
   marks = lily.pairs().flat_map(pair => [Place.mark(pair), Place.mark(pair.flipped())])
+  prove every pair: Pair {
+    if lily.overlaps(pair.upper, pair.lower) {
+      (lily.pairs().has(pair) or lily.pairs().has(pair.flipped())) and marks.has(:mark(pair))
+    }
+  }
+
   marks + pinholes.flat_map(pinhole => side_view(pinhole.spot, lily.petals_at(pinhole.spot)))
 }
 
 fn side_view(spot: Spot, pierced: [Petal]) -> List<Place> {
-  layers = List.filled_by(pierced.size, layer => Size(layer))
-  layers.flat_map(layer => pierced.map(petal => Place.strike(Strike { spot, layer, petal })))
+  claim every place: Place {
+    result.has(place)
+      == (place is :strike(it)
+        and it.spot == spot
+        and it.layer < pierced.size
+        and pierced.has(it.petal))
+  }
+
+  var places = List<Place>()
+  for layer in 0..pierced.size {
+    for petal in pierced { places.push(:strike(Strike { spot, layer, petal })) }
+  }
+
+  places
 }
 
 fn Place.is_written_on(self, sheet: Sheet) -> Bool {
@@ -37,6 +64,8 @@ fn is_set(bytes: [u8], at: Size) -> Bool {
 }
 
 fn packed(bits: [Bool]) -> List<u8> {
+  claim bits.size <= result.size * 8 and every at, bit in bits { is_set(result, at) == bit }
+
   var bytes = List.filled(bits.size.ceil_div(8), u8(0))
   for at, bit in bits {
     if bit { bytes[at / 8] |= u8(1) << (at % 8) }
@@ -45,7 +74,15 @@ fn packed(bits: [Bool]) -> List<u8> {
   bytes
 }
 
+spec fn are_bits_of(bytes: [u8], sheet: Sheet, pinholes: [Pinhole]) -> Bool {
+  every at, place in places_on(sheet.lily, pinholes) {
+    is_set(bytes, at) == place.is_written_on(sheet)
+  }
+}
+
 pub fn code_for(id: LilyId, pinholes: [Pinhole], sheet: Sheet) -> Text {
+  claim codec.from_hex(result) is some(bytes) and are_bits_of(bytes, sheet, pinholes)
+
   var bytes = packed(places_on(sheet.lily, pinholes).map(place => place.is_written_on(sheet)))
   bytes.put_be32(crc.crc32(crc.crc32(0, "{id.level.name} {id.number}"), bytes))
   codec.hex(bytes)
@@ -53,9 +90,40 @@ pub fn code_for(id: LilyId, pinholes: [Pinhole], sheet: Sheet) -> Text {
 
 // A table is read whole or not at all.
 pub fn sheet_from(code: Str, id: LilyId, lily: Lily, pinholes: [Pinhole]) -> Sheet? {
-  bytes = try codec.from_hex(code)
+  claim if result is some(opened) {
+    opened.lily == lily
+      and is_on_the_page(opened, pinholes)
+      and code_for(id, pinholes, opened) == code
+  }
+
+  (marks, strikes) = written_in(try codec.from_hex(code), lily, pinholes)
+  sheet = Sheet.of(lily, marks, strikes)
+
+  // Writing it again checks the length and the checksum, and that the sheet left nothing out.
+  if code_for(id, pinholes, sheet) == code { sheet } else { none }
+}
+
+fn written_in(bytes: [u8], lily: Lily, pinholes: [Pinhole]) -> (List<Pair>, List<Strike>) {
+  claim every mark in result.0 { lily.overlaps(mark.upper, mark.lower) }
+  claim every strike in result.1 { strike.is_in_a_side_view(lily, pinholes) }
+  claim every sent: Sheet {
+    if sent.lily == lily and is_on_the_page(sent, pinholes) and are_bits_of(bytes, sent, pinholes) {
+      (every mark: Pair { result.0.has(mark) == sent.marks.has(mark) })
+        and every strike: Strike { result.1.has(strike) == sent.strikes.has(strike) }
+    }
+  }
+
+  places = places_on(lily, pinholes)
   var marks = List<Pair>(), strikes = List<Strike>()
-  for at, place in places_on(lily, pinholes) {
+  for at, place in places {
+    invariant every pair: Pair {
+      marks.has(pair) == any i in 0..at { places[i] == :mark(pair) and is_set(bytes, i) }
+    }
+
+    invariant every strike: Strike {
+      strikes.has(strike) == any i in 0..at { places[i] == :strike(strike) and is_set(bytes, i) }
+    }
+
     if not is_set(bytes, at) { continue }
     match place {
       :mark(pair) => marks.push(pair)
@@ -63,7 +131,44 @@ pub fn sheet_from(code: Str, id: LilyId, lily: Lily, pinholes: [Pinhole]) -> She
     }
   }
 
-  // Writing it again checks the length and the checksum, and that the sheet left nothing out.
-  sheet = Sheet.of(lily, marks, strikes)
-  if code_for(id, pinholes, sheet) == code { sheet } else { none }
+  (marks, strikes)
+}
+
+// Whether each mark has a square, and each strike is in a side view.
+spec fn is_on_the_page(sheet: Sheet, pinholes: [Pinhole]) -> Bool {
+  sheet.marks.all(mark => sheet.lily.overlaps(mark.upper, mark.lower))
+    and sheet.strikes.all(strike => strike.is_in_a_side_view(sheet.lily, pinholes))
+}
+
+spec fn have_same_work(a: Sheet, b: Sheet) -> Bool {
+  a.lily == b.lily
+    and (every mark: Pair { a.marks.has(mark) == b.marks.has(mark) })
+    and every strike: Strike { a.strikes.has(strike) == b.strikes.has(strike) }
+}
+
+// A code tells which marks and strikes there are and nothing more, not even their order.
+pub proof fn same_work_same_code(id: LilyId, pinholes: [Pinhole], a: Sheet, b: Sheet) {
+  require have_same_work(a, b)
+  claim code_for(id, pinholes, a) == code_for(id, pinholes, b)
+}
+
+// Any table that's sent can be read, and opens with the same marks, strikes and pencil.
+pub proof fn opens_as_sent(id: LilyId, pinholes: [Pinhole], sent: Sheet) {
+  require is_on_the_page(sent, pinholes)
+  claim sheet_from(code_for(id, pinholes, sent), id, sent.lily, pinholes) is some(opened)
+    and have_same_work(opened, sent)
+    and every pair: Pair { opened.order.has(pair) == sent.order.has(pair) }
+
+  if codec.from_hex(code_for(id, pinholes, sent)) is some(bytes) {
+    prove are_bits_of(bytes, sent, pinholes)
+    (marks, strikes) = written_in(bytes, sent.lily, pinholes)
+    prove every mark: Pair { marks.has(mark) == sent.marks.has(mark) }
+    prove every strike: Strike { strikes.has(strike) == sent.strikes.has(strike) }
+    stays_worked_out(sent.order, sent.lily, sent.strikes, strikes)
+    prove marks.all(mark => sent.order.has(mark))
+    sheet = Sheet.of(sent.lily, marks, strikes)
+    prove sheet.marks == marks and sheet.strikes == strikes
+    same_work_same_code(id, pinholes, sheet, sent)
+    same_work_same_table(sheet, sent)
+  }
 }

@@ -82,11 +82,7 @@ view FloatButton() {
     }
   }
 
-  <button
-    class.primary={not game.is_afloat}
-    disabled={not game.is_complete}
-    on.click={press()}
-  >
+  <button class.primary={not game.is_afloat} disabled={not game.is_complete} on.click={press()}>
     if @has_finished {
       "Fold it up"
     } else if game.is_afloat {
