@@ -162,12 +162,15 @@ pub proof fn opens_as_sent(id: LilyId, pinholes: [Pinhole], sent: Sheet) {
   if codec.from_hex(code_for(id, pinholes, sent)) is some(bytes) {
     prove are_bits_of(bytes, sent, pinholes)
     (marks, strikes) = written_in(bytes, sent.lily, pinholes)
+
+    // The bits give back the same work, though perhaps in another order.
     prove every mark: Pair { marks.has(mark) == sent.marks.has(mark) }
-    prove every strike: Strike { strikes.has(strike) == sent.strikes.has(strike) }
+      and every strike: Strike { strikes.has(strike) == sent.strikes.has(strike) }
+
+    // The table that was sent allows all of it, so the new sheet leaves nothing out.
     stays_worked_out(sent.order, sent.lily, sent.strikes, strikes)
     prove marks.all(mark => sent.order.has(mark))
     sheet = Sheet.of(sent.lily, marks, strikes)
-    prove sheet.marks == marks and sheet.strikes == strikes
     same_work_same_code(id, pinholes, sheet, sent)
     same_work_same_table(sheet, sent)
   }
