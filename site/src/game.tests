@@ -5,7 +5,9 @@ import test_tabs { BrowserTab, css, open_tab }
 
 import ./lily { Lily }
 import ./plain { consequences, layers_of, open_pairs, pairs_in, stacks_left, table_for }
-import ./playing { drawn_from_the_top, press, struck_petals, text_of, unstruck_petals }
+import ./playing {
+  choose_pinhole, drawn_from_the_top, press, struck_petals, text_of, unstruck_petals,
+}
 import ./puzzle { Puzzle }
 import ./samples { named, spelled }
 import ./wording { layer_name }
@@ -252,6 +254,17 @@ fn Model.expect_pinholes(self, tab: BrowserTab) {
     == List.filled_by(layers.size, at => spelled(@struck_from(at))).join("|")
 }
 
+// Opens the link in a new browser, which should show the same work with nothing to undo.
+fn Model.expect_to_travel(self, tab: BrowserTab, browser: Str) {
+  tab.click("Copy link")
+  friend = open_tab("/?{(tab.copied() else "").cut('?').1 else ""}", browser: browser)
+  choose_pinhole(friend, @chosen + 1)
+  sent = Model { ..self, past: [], future: [] }
+  sent.expect_table(friend)
+  sent.expect_pinholes(friend)
+  friend.close()
+}
+
 test "the page agrees with a plain model after every move" {
   set_time_limit(5m)
   level = each(Level.all)
@@ -261,8 +274,9 @@ test "the page agrees with a plain model after every move" {
 
   // Little follows from a table that's nearly empty, so it would seldom refuse a mark.
   for _ in 0..12 { model.follow_hint(tab) }
-  for _ in 0..120 {
+  for step in 1..=120 {
     _ = tried.add(model.move_at_random(tab, edit rng))
+    if step % 20 == 0 { model.expect_to_travel(tab, "friend {step}") }
     model.expect_table(tab)
     model.expect_pinholes(tab)
   }
