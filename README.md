@@ -98,13 +98,21 @@ The files are in site/src. The proofs are about calls that return, so they don't
 - **Saving keeps other work.** Saving one lily keeps the others' marks, strikes and blooms, and your
   place in the other levels. New work replaces only the marks and strikes that you were looking at,
   and never ones that have changed since (journal.stet). That's about the journal itself. What the
-  page puts in it, and reading and writing the browser's storage, are only tested.
+  page puts in it, and reading and writing the browser's storage, are only tested. A link's table
+  replaces the one that was saved when the page opened, before you've seen it.
+- **A link's table is exact.** Any table that the page can hold is read back from its code with the
+  same marks, strikes and pencil. Two tables of a lily with the same marks and strikes have the same
+  code, so it tells nothing more. A code that's read has no mark or strike without a place on the
+  page (table_code.stet). Putting the code in a link, and taking it out again, are only tested.
 
 ## What's checked as it runs
 
 The setter (setter.stet) only proposes puzzles. One answer, something new, no guessing and the
 level's limits are checked for each one, and a puzzle that fails is thrown away. What's proved is
 that those checks let no bad one through, and not that any gets through.
+
+A link's table is written out again as it's read, and refused unless that gives the same code. That's
+what checks its length and its checksum.
 
 A float checks that the table is full, and the page doesn't start one until it is.
 
@@ -117,8 +125,14 @@ plain.tests has a slow, plain version of the reasoning, for these tests to compa
 - That a hint is the step with the fewest stacks, and lists each of them once.
 - Which petals open together, and the circle or pinhole that a refusal names.
 - That a table saved before there were strikes still opens.
-- That at 360 pixels wide each petal of a stack of five is at least 44 pixels square, and a refusal
-  is on the screen wherever you tapped. That's in Chromium with a simulated touch screen.
+- That the code for a table stays the same, is at most 138 letters and digits, and can't be read if
+  it's cut short, has a character changed or is for another lily. The rest of a link is the site's
+  own address and the lily's name.
+- That copying isn't a move, and what a link does to a table that you already have. The tests use a
+  stand-in for a browser that won't copy.
+- That at 360 pixels wide each petal of a stack of five is at least 44 pixels square, Copy link
+  fits, and a refusal is on the screen wherever you tapped. That's in Chromium with a simulated
+  touch screen.
 - That the flower, the side view and a hint's first words give nothing away. A view can't read the
   answer, since the compiler keeps the puzzle inside game.stet, but a hint holds its pair's answer
   before it's asked to show it.
@@ -160,6 +174,8 @@ The brief leaves these open.
   for another lily, or is one that the page would have refused.
 - A link doesn't carry the order of your moves. So if several are wrong, a friend's hint may name a
   different one first.
+- Word that a link's table couldn't be read stays until you dismiss it. On a narrow screen, toasts
+  are at the top, so that they don't hide a refusal.
 
 The owner has settled these, and the levels' limits above.
 
@@ -172,13 +188,14 @@ The owner has settled these, and the levels' limits above.
 
 ## Stet's parts
 
-The page uses the starter's look, icons, dialog, tooltips, shortcuts and extra/undo. It leaves these:
+The page uses the starter's look, icons, dialog, toasts, tooltips, shortcuts and extra/undo. It
+leaves these:
 
 - extra/data_table's views. The table is a square of buttons and not a list of records, so it mustn't
   be sorted or turn into cards on a phone. Its arrow keys do use extra/data_table/cells.
 - extra/sortable. Dragging a stack into order would commit you to pairs that you don't know yet.
-- Toasts. Hints and refusals have to stay beside the table or the side view while you think about
-  them, and go with your next move.
+- Toasts, except for word about links. Hints and refusals have to stay beside the table or the side
+  view while you think about them, and go with your next move.
 - Tabs and menus. The levels, and Strike and Put, are the look's segmented buttons, with no panels of
   their own.
 - widgets/list_keys. It goes along one list, and in the side view Up and Down have to find the
