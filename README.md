@@ -55,55 +55,53 @@ is gone once you reload or go to another lily. The page could ask first instead.
 
 ## What's proved
 
-The files are in site/src. The proofs are about calls that return, so they don't rule out a panic.
+These are proofs of the rules, whose files are in site/src. That the page gives the rules the right
+lily and table, and shows what they answer, is only tested. The proofs don't rule out a panic.
 
 - **No circles.** Going from a petal to one under it never leads back to the first, in the lily
   (stacking.stet) or in your table (order.stet).
-- **One answer.** Every way of folding the lily that fits the pinholes agrees on every two petals
-  that overlap, and no pinhole lies (puzzle.stet). Each kind of fact is judged by the places of the
-  layers, as it should be (facts.stet), and petals overlap just when they share a square
-  (lily.stet). Which squares a petal covers, and the words for a fact, are only tested.
+- **One answer.** No pinhole lies, and every way of folding the lily that fits the pinholes agrees
+  on every two petals that overlap (puzzle.stet, facts.stet). Petals overlap just when they share a
+  square (lily.stet). Which squares a petal covers, and the words for a fact, are only tested.
 - **Each pinhole settles something new.** Some overlapping pair could lie either way given the
   earlier pinholes, and only one way once this one is added (puzzle.stet).
-- **No guessing.** While your marks and strikes are right and a pair is open, some one pinhole
-  settles another pair (puzzle.stet, hints.stet).
-- **A lily suits its level.** Its thickest stack, its pairs and its hard pairs are within the limits
-  under Choices (setter.stet). Counting the hard pairs is only tested.
-- **Just the pencil that follows.** The table has your marks, every pinhole has a stack left, and
-  each pair that a pinhole's stacks left agree on is filled in. It's the smallest such table, so it
-  depends only on which marks and strikes you have, and not on their order. Every way of folding
-  that has your marks and strikes has the pencil too, so if they're right, so is it (sheet.stet,
-  pencil.stet).
-- **Fair moves.** A mark, strike or put is refused just when no such table has it along with the
-  rest, so never if some way of folding does. Erasing or turning over a mark, or taking back a
-  strike, leaves the other marks and strikes alone (sheet.stet). A put strikes just the pinhole's
-  other petals from that layer (strikes.stet). Which circle or pinhole a refusal names is only
-  tested.
-- **A fair side view.** A layer's unstruck petals are just those that are there in some stack left,
-  so while your work is right the true one is among them. A pinhole is crossed just when no stack
-  left fits it, so never while your work is right, and ticked just when one is left and it fits
-  (sheet.stet). That the page draws these, and the struck petals, is only tested.
-- **The flower follows your table.** Its order of drawing has every petal, and goes against none of
-  your pairs (order.stet). That the page draws in that order is only tested.
-- **A fair float.** A full table snags if and only if it has an overlapping pair wrong, and the pair
-  that snags is one of those. A float always ends. No petal opens before those that really lie over
-  it, or in two waves, and unless there's a snag they all open (floating.stet). The page calls
-  `bloom` only after a float with no snag (app.stet), which rests on Stet's experimental model of
-  pages.
-- **Honest hints.** If a mark is wrong, the hint names a wrong one, and failing that a wrong strike
-  if there is one. Otherwise the pair that it gives is right, has a square, and isn't in your table
-  yet. The stacks behind its explanation are just the stacks left that fit the named pinhole, the
-  true one is among them, and each has the pair that way up. Hints run out only when the table is
-  full and right (hints.stet).
-- **Saving keeps other work.** Saving one lily keeps the others' marks, strikes and blooms, and your
-  place in the other levels. New work replaces only the marks and strikes that you were looking at,
-  and never ones that have changed since (journal.stet). That's about the journal itself. What the
-  page puts in it, and reading and writing the browser's storage, are only tested. A link's table
-  replaces the one that was saved when the page opened, before you've seen it.
-- **A link's table is exact.** Any table that the page can hold is read back from its code with the
-  same marks, strikes and pencil. Two tables of a lily with the same marks and strikes have the same
-  code, so it tells nothing more. A code that's read has no mark or strike without a place on the
-  page (table_code.stet). Putting the code in a link, and taking it out again, are only tested.
+- **No guessing.** While your marks and strikes are right and a pair is open, there's a pinhole that
+  settles another pair, given your table (puzzle.stet, hints.stet).
+- **A lily suits its level.** Its thickest stack is as given under Playing, and its pairs and hard
+  pairs are within the limits under Choices (setter.stet). Counting the hard pairs is only tested.
+- **Just the pencil that follows.** All that follows from your marks and strikes, as described under
+  Playing, is penciled in, and nothing else is. The order of your moves makes no difference. If your
+  marks and strikes are right, so is the pencil (sheet.stet, pencil.stet).
+- **Fair moves.** A mark, strike or put is refused just when it would lead to a circle, or to a
+  pinhole with no stack left. So it's never refused if some way of folding allows it along with the
+  rest of your work. Erasing or turning over a mark, or taking back a strike, leaves the other marks
+  and strikes alone (sheet.stet). A put strikes just the pinhole's other petals from that layer
+  (strikes.stet). Which circle or pinhole a refusal names is only tested.
+- **A fair side view.** A layer's unstruck petals are just those that are there in some stack left.
+  A pinhole is crossed just when no stack left fits it, and ticked just when one is left and it
+  fits. While your work is right, each layer has its true petal and nothing is crossed (sheet.stet).
+- **The flower follows your table.** The order worked out for drawing it has every petal, and goes
+  against none of your pairs (order.stet).
+- **A fair float.** A full table snags just when it has an overlapping pair wrong, and the pair that
+  snags is one of those. A float always ends. No petal opens twice, or before those that really lie
+  over it, and unless there's a snag they all open (floating.stet). The page's step that counts a
+  bloom runs only after a float with no snag (app.stet). That proof rests on Stet's experimental
+  model of pages, and doesn't say which lily was floated.
+- **Honest hints.** If a mark is wrong, the hint names a wrong one. If only strikes are wrong, it
+  names one of those. Otherwise it gives an overlapping pair that's right and isn't in your table
+  yet. Its explanation rests on just the stacks left that fit the named pinhole. The true stack is
+  among them, and each has the pair that way up. Hints run out only when the table is full and right
+  (hints.stet).
+- **Saving keeps your other lilies.** Saving one lily keeps the others' marks, strikes and blooms,
+  and your place in the other levels. A move isn't saved over a table that has changed since this
+  tab last read it (journal.stet). Reading and writing the browser's storage are only tested. None
+  of this protects your table from a link to the same lily, which overwrites it as it opens (see
+  REVIEWS.md).
+- **A link's table is exact.** A table is read back from its link's code with the same marks,
+  strikes and pencil. The code depends only on the lily and on which marks and strikes you have, so
+  it doesn't tell their order or what you took back. No code can give you a mark or a strike that
+  has no place on the page (table_code.stet). That the code adds no clue to the answer is only
+  tested, and so are putting it in a link and taking it out again.
 
 ## What's checked as it runs
 
