@@ -55,3 +55,53 @@ All of it was on the built site in Chromium, with a simulated touch screen for t
   `#x` or `&fbclid=1` added opened as it should, and so did Deep 7 with 33 marks and 112 strikes.
 - A link opened with storage blocked, copying with no clipboard, copying again and again, double
   clicks, the shortcut keys, and a screen 360 pixels wide.
+
+## 2027-01-09, of cac619c
+
+The code hasn't changed since the review above, and its bug is still there. I looked elsewhere, and
+found one small bug, which loses no work. I found none in the puzzle's rules.
+
+### Bug: on a phone that can't save, the warning hides a refusal
+
+1. Block sites from saving data in Chromium, and open Gentle 1 on a screen of 360 by 640.
+2. Scroll until the table's last row is near the foot of the screen.
+3. Mark B over A and L over B, and then tap A over L.
+
+**The right answer:** you can read "That would make a circle: A over L over B over A." README.md says
+that the note names the circle and that you needn't scroll to see it.
+
+**What it did:** the mark was refused, but "Your changes couldn't be saved on this device" covered
+every word of the note. So that warning looks like the reason why the tap did nothing. Dismissing it,
+or scrolling down, shows the note. The same happens at 390 by 844, when storage is full, and to a
+refused strike when the side view is at the foot of the screen.
+
+### For the owner to decide
+
+- **A friend's link can take your place in a level.** Play up to Gentle 6, open the plain link to
+  Gentle 9000, and press Tricky and then Gentle. You're at 9000, as you are on your next visit. Your
+  tables are kept, but nothing lists them, and the arrows go one lily at a time. The only practical
+  way back is to remember your number and edit the address.
+- **A damaged plain link opens another lily without a word.** With a full stop on its end,
+  `/?level=deep&lily=7.` opens the lily that you played last, or else Gentle 1. So does `level=Deep`.
+  That's deliberate, but a damaged table is reported, and two friends could be at different puzzles.
+- **The warning that saving has failed comes only once.** After Dismiss, later moves that can't be
+  saved get no warning, and a reload loses them. Storage holds about 2,000 lilies of 40 strikes each.
+- **A browser that darkens pages by force makes white petals black** in the side view, and the letters
+  on pink and gold ones hard to read. I saw that with Chromium's automatic dark theme. The ordinary
+  dark mode is fine.
+
+### What I tried
+
+All of it was on the built site in Chromium, with a simulated touch screen for phones.
+
+- All 29,997 lilies, by pressing Next lily, against a separate solver that reads only the table's
+  squares and the pinholes' words and petals. Each had one answer, each pinhole settled something
+  new, and no two lilies of a level were the same. None panicked, and the slowest took 0.7 seconds.
+- Up to 2,000 saved lilies, where a move mostly took about 0.15 seconds. Storage that was full, with
+  a link and a second tab, and storage that was erased during play.
+- Quitting and restarting the browser, and coming Back to a page after another tab had played on.
+- Clear, 900 more moves, and undoing them all. Hint, Undo, a refused mark, How to play and Next lily
+  during a float. The shortcut keys after the button that had the focus was gone or disabled.
+- Refusals at the top, middle and foot of seven screens from 320 to 1,280 pixels wide, including
+  phones held sideways. Every square of Deep 7 by touch at 320 pixels, and high contrast.
+- Odd addresses, such as `lily=007`, a repeated `lily`, `/index.html` and a doubled slash.
