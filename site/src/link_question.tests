@@ -1,0 +1,80 @@
+// Opening a link when you already have a different table on its lily.
+import test_tabs { BrowserTab, css, open_tab, wait }
+
+import ./playing { mark, progress, solution, text_of }
+
+with test_tabs
+
+// These fill four pairs and one.
+const link_a = "/?level=gentle&lily=1&table=00800000040000060000000000000037c56bfd"
+const link_b = "/?level=gentle&lily=1&table=0000000040000000000000000000001448e7f5"
+
+fn open_filled() -> BrowserTab {
+  tab = open_tab("/")
+  mark(tab, solution)
+  tab
+}
+
+fn asks(tab: BrowserTab) -> Bool { tab.is_visible("Use the link’s") }
+
+test "a link asks before it replaces your table, and using it is one move" {
+  tab = open_filled()
+  tab.visit(link_a)
+  expect progress(tab) == "20 of 20"
+  expect text_of(tab, ".link-question p")
+    == "This link has a different table. Yours has 20 pairs filled, and the link’s has 4 pairs. Using the link’s would replace yours."
+  tab.reload()
+  expect progress(tab) == "20 of 20" and not asks(tab)
+
+  tab.visit(link_a)
+  tab.click("Keep mine")
+  expect progress(tab) == "20 of 20" and not asks(tab) and tab.is_disabled("Undo")
+
+  tab.visit(link_a)
+  tab.click("Use the link’s")
+  expect progress(tab) == "4 of 20" and not asks(tab)
+  tab.click("Undo")
+  expect progress(tab) == "20 of 20" and not asks(tab) and tab.is_disabled("Undo")
+  tab.reload()
+  expect progress(tab) == "20 of 20"
+}
+
+test "two links in two more tabs disturb nothing until one is used" {
+  first = open_filled()
+  (second, third) = (open_tab(link_a), open_tab(link_b))
+  tabs = [first, second, third]
+  expect tabs.all(tab => progress(tab) == "20 of 20") and first.is_enabled("Undo")
+  expect tabs.map(tab => asks(tab)) == [false, true, true]
+  expect third.has_text(css(".link-question"), "the link’s has 1 pair.")
+  third.click("Use the link’s")
+  expect tabs.all(tab => progress(tab) == "1 of 20" and not asks(tab))
+  third.click("Undo")
+  expect tabs.all(tab => progress(tab) == "20 of 20" and not asks(tab))
+}
+
+test "a lily goes on to bloom while a link to it is opened and closed" {
+  tab = open_filled()
+  tab.click("Float the lily")
+  wait(2s)
+  open_tab(link_a).close()
+  wait(10s)
+  expect tab.count(css(".heart")) == 1
+  tab.reload()
+  expect progress(tab) == "20 of 20"
+}
+
+test "reopening the link that you started from keeps your later moves" {
+  tab = open_tab(link_a)
+  expect progress(tab) == "4 of 20" and not asks(tab)
+  tab.visit(link_a)
+  expect not asks(tab)
+  mark(tab, "HI HG")
+  tab.visit(link_a)
+  expect progress(tab) == "8 of 20" and asks(tab)
+  mark(tab, "KA")
+  expect progress(tab) == "9 of 20" and not asks(tab)
+  tab.visit(link_a)
+  tab.click("Use the link’s")
+  tab.reload()
+  expect progress(tab) == "4 of 20"
+}
