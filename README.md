@@ -11,12 +11,6 @@ the lily. If you're right it opens layer by layer, and if not, a petal snags.
 
 It's written in Stet, whose pages are experimental. It has only been tried in Chromium.
 
-## A question for the owner
-
-What should a link do if you already have a different table on that lily? For now the link's table
-takes its place, as one move. The page says so, and Undo brings yours back. But as with Clear, yours
-is gone once you reload or go to another lily. The page could ask first instead.
-
 ## Playing
 
 - Choose a pinhole to see its petals on the flower, in the table and from the side. Point at a
@@ -42,7 +36,8 @@ is gone once you reload or go to another lily. The page could ask first instead.
 - Undo, Redo, Clear, saving, a second tab and a float treat strikes as they do marks.
 - Gentle, Tricky and Deep lilies have stacks of up to three, four and five petals. Each level has
   9,999. The address names the lily, so you can send it to a friend, and the browser keeps your
-  tables and your place in each level.
+  tables and your place in each level. A level goes back to the lily last open there, even if a link
+  opened it.
 - Copy link copies a link to the lily with just your marks and strikes, right or wrong, or shows it
   if the browser won't copy. With none, it's the lily's plain link. Copying isn't a move, and a lily
   that's afloat stays afloat. A link has no spaces, quotes or brackets, and at most 1,000
@@ -50,6 +45,11 @@ is gone once you reload or go to another lily. The page could ask first instead.
 - Whoever opens the link can play on from that table, which is saved like any other. Undo's steps
   and blooms don't travel. If the table can't be read, the page says so, and the lily opens as its
   plain link would.
+- No link changes a table that you've written on until you choose that. If you have any mark or
+  strike on that lily and the link's table differs, the page shows yours, says how many pairs each
+  has filled, and asks which you want. Until you choose, nothing is saved and no other tab is
+  disturbed. Using the link's is one move, which Undo takes back. The question goes, and the link's
+  table with it, if you reload or go to another lily, or if your table changes in any tab.
 - The folded flower is drawn as your table has it, so it doesn't give the answer away. Only a pair
   that has snagged is shown as it really lies, in front of the rest.
 
@@ -94,9 +94,8 @@ lily and table, and shows what they answer, is only tested. The proofs don't rul
   (hints.stet).
 - **Saving keeps your other lilies.** Saving one lily keeps the others' marks, strikes and blooms,
   and your place in the other levels. A move isn't saved over a table that has changed since this
-  tab last read it (journal.stet). Reading and writing the browser's storage are only tested. None
-  of this protects your table from a link to the same lily, which overwrites it as it opens (see
-  REVIEWS.md).
+  tab last read it (journal.stet). Reading and writing the browser's storage are only tested, and
+  so is asking before a link replaces your table.
 - **A link's table is exact.** A table is read back from its link's code with the same marks,
   strikes and pencil. The code depends only on the lily and on which marks and strikes you have, so
   it doesn't tell their order or what you took back. No code can give you a mark or a strike that
@@ -126,11 +125,12 @@ plain.tests has a slow, plain version of the reasoning, for these tests to compa
 - That the code for a table stays the same, is at most 138 letters and digits, and can't be read if
   it's cut short, has a character changed or is for another lily. The rest of a link is the site's
   own address and the lily's name.
-- That copying isn't a move, and what a link does to a table that you already have. The tests use a
-  stand-in for a browser that won't copy.
+- That copying isn't a move. The tests use a stand-in for a browser that won't copy.
+- That no link changes your table until you choose that. Random links, answers and moves in three
+  tabs are compared with a plain model (link_model.tests).
 - That at 360 pixels wide each petal of a stack of five is at least 44 pixels square, Copy link
-  fits, and a refusal is on the screen wherever you tapped. That's in Chromium with a simulated
-  touch screen.
+  and a link's question fit, and a refusal is on the screen wherever you tapped. That's in Chromium
+  with a simulated touch screen.
 - That the flower, the side view and a hint's first words give nothing away. A view can't read the
   answer, since the compiler keeps the puzzle inside game.stet, but a hint holds its pair's answer
   before it's asked to show it.
@@ -192,6 +192,7 @@ leaves these:
 - extra/data_table's views. The table is a square of buttons and not a list of records, so it mustn't
   be sorted or turn into cards on a phone. Its arrow keys do use extra/data_table/cells.
 - extra/sortable. Dragging a stack into order would commit you to pairs that you don't know yet.
+- A dialog for a link's question. You can look at your table, and play on, without answering.
 - Toasts, except for word about links. Hints and refusals have to stay beside the table or the side
   view while you think about them, and go with your next move.
 - Tabs and menus. The levels, and Strike and Put, are the look's segmented buttons, with no panels of

@@ -8,6 +8,7 @@ import ./floating { Opening }
 import ./game
 import ./help { Help, Shortcut, commands }
 import ./layers
+import ./link_question { LinkQuestion }
 import ./picker { Picker }
 import ./pinholes { CloseUp, PinholeList }
 import ./pond { Pond }
@@ -45,6 +46,7 @@ view Page() {
       <Picker/>
       <button on.click={@shows_help = true}>"How to play"</button>
     </header>
+    <LinkQuestion/>
     <section class="lily-column" aria-label="The lily"><Pond/><CloseUp/></section>
     <Worksheet/>
     <PinholeList/>

@@ -36,7 +36,10 @@ pub var id = linked_lily() else @saved.value.latest()
 // This is kept for `open_linked_table`, since the address soon loses it.
 var linked_table = router.query("table")
 
-// The saved marks and strikes that Undo, the note and the float are about.
+// A link's table, while the player is being asked whether it should replace theirs.
+pub var offered: Sheet? = none
+
+// The saved marks and strikes that Undo, the note, the float and the offer are about.
 var seen_work = @saved.value.entry(@id).work()
 pub var history = undo.History<Work>.new()
 pub var notice: Notice? = none
@@ -57,7 +60,7 @@ pub live sheet = Sheet.of(
 )
 
 pub live pair_count = @lily.pairs().size
-pub live filled_count = @pair_count - @sheet.order.open_pairs(@lily).size
+pub live filled_count = filled_on(@sheet)
 pub live is_blank = @sheet.marks.is_empty() and @sheet.strikes.is_empty()
 pub live is_complete = @filled_count == @pair_count
 pub live is_afloat = @notice is some(:floating | :snagged(_) | :bloomed)
@@ -77,6 +80,8 @@ tested claim if @is_in_bloom {
 }
 
 tested claim @is_afloat or @opened_waves.is_empty()
+
+pub fn filled_on(written: Sheet) -> Int { @pair_count - written.order.open_pairs(@lily).size }
 
 // Strikes are only ever at a pinhole's square, and so are the refusals and hints about them.
 pub fn pinhole_at(spot: Spot) -> Size {
@@ -119,18 +124,15 @@ task open_linked_table {
   if @is_blank {
     set_work(work_on(linked))
   } else if code != code_for(@id, @pinholes, @sheet) {
-    write(work_on(linked))
-    offer_own_table()
+    @offered = linked
   }
 }
 
-// The offer is withdrawn once the table changes, since one Undo would no longer do it.
-action offer_own_table() {
-  skip if running
-
-  text = "The link’s table has taken the place of yours."
-  if await toasts.show_with_button(text, "Bring mine back", duration: 0s) { step_back() }
+pub fn accept_offer() {
+  if @offered is some(linked) { write(work_on(linked)) }
 }
+
+pub fn decline_offer() { @offered = none }
 
 pub fn open(chosen: LilyId) {
   // The lily that's being left isn't in the journal yet if a link opened it.
@@ -151,7 +153,7 @@ fn catch_up() {
 fn start_afresh() {
   @seen_work = @journal.entry(@id).work()
   @history.clear()
-  offer_own_table.stop()
+  @offered = none
   fold_up()
 }
 
@@ -219,7 +221,7 @@ fn set_work(work: Work) {
   (current, seen) = (@id, @seen_work)
   @saved.change(it => it.replace_work(current, seen, work))
   @seen_work = @journal.entry(@id).work()
-  offer_own_table.stop()
+  @offered = none
   fold_up()
 }
 

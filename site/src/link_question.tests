@@ -1,7 +1,7 @@
 // Opening a link when you already have a different table on its lily.
 import test_tabs { BrowserTab, css, open_tab, wait }
 
-import ./playing { mark, progress, solution, text_of }
+import ./playing { choose_pinhole, mark, progress, solution, strike, struck_petals, text_of }
 
 with test_tabs
 
@@ -77,4 +77,39 @@ test "reopening the link that you started from keeps your later moves" {
   tab.click("Use the link’s")
   tab.reload()
   expect progress(tab) == "4 of 20"
+}
+
+test "a strike that fills no pair is asked about, and Undo and Redo go between the two tables" {
+  tab = open_tab("/")
+  choose_pinhole(tab, 4)
+  strike(tab, 2, "G")
+  tab.visit(link_a)
+  expect tab.has_text(css(".link-question"), "Yours has 0 pairs filled")
+  choose_pinhole(tab, 4)
+  for (button, struck) in [("Use the link’s", "EF||"), ("Undo", "|G|"), ("Redo", "EF||")] {
+    tab.click(button)
+    expect struck_petals(tab) == struck
+  }
+}
+
+test "the question stays through a hint, a refusal, a bloom and play on another lily" {
+  tab = open_filled()
+  tab.visit(link_a)
+  for button in ["Hint", "E over G", "Float the lily"] { tab.click(button) }
+  mark(open_tab("/?level=deep&lily=7"), "CB")
+  wait(1m)
+  expect tab.count(css(".heart")) == 1 and asks(tab)
+  tab.click("Use the link’s")
+  expect progress(tab) == "4 of 20" and tab.count(css(".open-petal")) == 0
+}
+
+test "the keys answer the question, and then undo it" {
+  tab = open_filled()
+  tab.visit(link_a)
+  for key in ["enter", "tab"] { tab.press(key) }
+  expect tab.is_focused("Keep mine")
+  for key in ["tab", "enter"] { tab.press(key) }
+  expect progress(tab) == "4 of 20"
+  tab.press("ctrl+z")
+  expect progress(tab) == "20 of 20"
 }

@@ -12,7 +12,6 @@ const code = "00800000040000060000000000000037c56bfd"
 const link = "{plain_link}&table={code}"
 
 const unreadable = "The table in that link couldn’t be read."
-const replaced = "The link’s table has taken the place of yours."
 
 test "a link's table is saved like any other, and reloading keeps the moves made since" {
   tab = open_tab(link)
@@ -44,34 +43,6 @@ test "a link's table never goes on another lily" {
   expect progress(tab) == "1 of 18" and tab.is_visible(unreadable)
 }
 
-test "a link takes the place of your own table as one move, and says so" {
-  tab = open_tab("/")
-  mark(tab, "KL")
-  strike(tab, 1, "I")
-  tab.visit(link)
-  wait(1m)
-  expect progress(tab) == "4 of 20" and tab.is_visible(replaced)
-  tab.click(each("Bring mine back", "Undo"))
-  expect not tab.is_visible(replaced) and tab.is_disabled("Undo") and tab.is_enabled("Redo")
-  tab.reload()
-  expect progress(tab) == "2 of 20" and struck_petals(tab) == "I|"
-}
-
-test "the offer of your own table goes once one Undo wouldn't bring it back" {
-  tab = open_tab("/")
-  mark(tab, "KL")
-  tab.visit(link)
-  tab.click("Hint")
-  expect tab.is_visible("Bring mine back")
-  match each(0..3) {
-    0 => mark(tab, "BA")
-    1 => tab.click("Next lily")
-    else => mark(open_tab("/"), "BA")
-  }
-
-  expect not tab.is_visible("Bring mine back")
-}
-
 test "a link to the table that you already have isn't a move, whatever order you made it in" {
   tab = open_tab("/")
   choose_pinhole(tab, 4)
@@ -79,10 +50,10 @@ test "a link to the table that you already have isn't a move, whatever order you
   mark(tab, "IJ DC")
   tab.visit(link)
   expect progress(tab) == "4 of 20" and tab.is_disabled("Undo")
-  expect tab.count(css(".toast")) == 0
+  expect tab.count(css(".toast, .link-question")) == 0
 }
 
-test "a link keeps your blooms and other lilies, and your other tab follows it" {
+test "using a link keeps your blooms and other lilies, and your other tab follows it" {
   tab = open_tab("/?level=deep&lily=7")
   mark(tab, "CB")
   tab.click("Gentle")
@@ -90,9 +61,10 @@ test "a link keeps your blooms and other lilies, and your other tab follows it" 
   tab.click("Float the lily")
   wait(10s)
   linked = open_tab(link)
+  linked.click("Use the link’s")
   expect progress(tab) == "4 of 20" and tab.count(css(".open-petal")) == 0
   expect linked.attribute("Gentle", "aria-description") == "1 in bloom"
-  linked.click("Bring mine back")
+  linked.click("Undo")
   expect progress(tab) == "20 of 20"
   linked.click("Deep")
   expect progress(linked) == "1 of 33"

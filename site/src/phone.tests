@@ -86,6 +86,19 @@ test "Copy link fits, and works by touch" {
   expect not tab.overflows_horizontally(css("html"))
 }
 
+test "a link's question is on the first screen, and can be answered by touch" {
+  tab = open_phone()
+  tab.visit("/?level=gentle&lily=1")
+  mark(tab, "BA")
+  tab.visit("/?level=gentle&lily=1&table=00800000040000060000000000000037c56bfd")
+  expect is_on_screen(tab, ".link-question") and not tab.overflows_horizontally(css("html"))
+  (answer, filled) = each(("Keep mine", 1), ("Use the link’s", 4))
+  expect tab.bounding_box(answer).height >= 44.0
+  tab.tap(answer)
+  expect text_of(tab, ".progress") == "{filled} of 20 pairs"
+  expect tab.count(css(".link-question")) == 0
+}
+
 test "word of a link that can't be read is on the first screen, and doesn't hide a refusal" {
   tab = open_phone()
   tab.visit("/?level=deep&lily=7&table=!!!")

@@ -26,6 +26,15 @@ test "a tab that was frozen can't erase the marks that another has made since" {
   expect text_of(tab, ".progress") == "4 of 20 pairs"
 }
 
+test "a tab that was frozen can't put a link's table over one that it didn't ask about" {
+  tab = open_tab("/")
+  mark(tab, "DC")
+  tab.visit("/?level=gentle&lily=1&table=0000000040000000000000000000001448e7f5")
+  while_frozen(tab, other => mark(other, "BA KL"))
+  tab.click("Use the link’s")
+  expect text_of(tab, ".progress") == "3 of 20 pairs" and not tab.is_visible("Use the link’s")
+}
+
 test "a tab that was frozen doesn't explain a hint that it couldn't mark" {
   tab = open_tab("/")
   tab.click("Hint")
