@@ -1,5 +1,5 @@
 // Steps and questions that the page tests share.
-import test_tabs { BrowserTab, css }
+import test_tabs { BrowserTab, css, open_tab }
 
 import ./lily { Pair, letter }
 import ./samples { named }
@@ -66,3 +66,11 @@ fn in_each_layer(tab: BrowserTab, selector: Str) -> Text {
 pub fn struck_petals(tab: BrowserTab) -> Text { in_each_layer(tab, ".struck") }
 
 pub fn unstruck_petals(tab: BrowserTab) -> Text { in_each_layer(tab, ".candidate:not(.struck)") }
+
+// A tab that's frozen in the background doesn't hear what another one saves.
+pub fn while_frozen(tab: BrowserTab, play: fn(BrowserTab)) {
+  other = open_tab("/", browser: "elsewhere")
+  other.store(:local, "journal", tab.stored(:local, "journal"))
+  play(other)
+  tab.store(:local, "journal", other.stored(:local, "journal"), is_heard: false)
+}

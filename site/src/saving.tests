@@ -2,17 +2,9 @@
 import random { Rng }
 import test_tabs { BrowserTab, css, open_tab, wait }
 
-import ./playing { mark, put, solution, strike, struck_petals, text_of }
+import ./playing { mark, put, solution, strike, struck_petals, text_of, while_frozen }
 
 with test_tabs
-
-// A tab that's frozen in the background doesn't hear what another one saves.
-fn while_frozen(tab: BrowserTab, play: fn(BrowserTab)) {
-  other = open_tab("/", browser: "elsewhere")
-  other.store(:local, "journal", tab.stored(:local, "journal"))
-  play(other)
-  tab.store(:local, "journal", other.stored(:local, "journal"), is_heard: false)
-}
 
 test "a tab that was frozen can't erase the marks that another has made since" {
   tab = open_tab("/")

@@ -1,11 +1,12 @@
 // If your latest move isn't saved, the page says so.
 import test_tabs { BrowserTab, open_tab, wait }
 
-import ./playing { mark, progress }
+import ./playing { mark, progress, put, strike, while_frozen }
 
 with test_tabs
 
 const unsaved = "Your changes couldn't be saved on this device."
+const dropped = "Move not saved: another tab had changed this table."
 
 fn dismiss_all(tab: BrowserTab) {
   while tab.is_visible("Dismiss") { tab.click("Dismiss") }
@@ -25,4 +26,65 @@ test "the page says that moves aren't saved, whatever's dismissed, until a save 
   expect not tab.is_visible(unsaved)
   tab.reload()
   expect progress(tab) == "7 of 20"
+}
+
+type Move = marking | erasing | striking | putting | following_hint | undoing | redoing | clearing
+
+fn make(tab: BrowserTab, move: Move) {
+  match move {
+    :marking => mark(tab, "BA")
+    :erasing => mark(tab, "DC")
+    :striking => strike(tab, 1, "J")
+    :putting => put(tab, 1, "I")
+    :following_hint => for button in ["Hint", "Show me how"] { tab.click(button) }
+    :undoing => tab.click("Undo")
+    :redoing => tab.click("Redo")
+    :clearing => tab.click("Clear the table")
+  }
+}
+
+// Leaves a table on which every kind of move can be made.
+fn prepare(tab: BrowserTab) {
+  mark(tab, "DC KL HG FE")
+  tab.click("Undo")
+}
+
+test "every kind of move says so if storage refuses it, and stops saying so if it's saved" {
+  set_time_limit(120s)
+  tab = open_tab("/")
+  tab.set_storage_full(true)
+  prepare(tab)
+  dismiss_all(tab)
+  is_full = each(true, false)
+  tab.set_storage_full(is_full)
+  before = tab.stored(:local, "journal")
+  make(tab, each(Move.all))
+  wait(1m)
+  expect (tab.stored(:local, "journal") == before) == is_full and tab.is_visible(unsaved) == is_full
+}
+
+test "every kind of move says so if it's dropped for another tab's, until a save works" {
+  set_time_limit(120s)
+  tab = open_tab("/")
+  prepare(tab)
+  while_frozen(tab, other => mark(other, "BD"))
+  before = tab.stored(:local, "journal")
+  make(tab, each(Move.all))
+  dismiss_all(tab)
+  wait(1m)
+  expect tab.stored(:local, "journal") == before and tab.is_visible(dropped)
+  mark(tab, "AJ")
+  expect not tab.is_visible(dropped) and not tab.is_visible(unsaved)
+}
+
+test "a tab that another has saved ahead of keeps its moves, and says that they aren't saved" {
+  tab = open_tab("/")
+  tab.set_storage_full(true)
+  mark(tab, "BA")
+  dismiss_all(tab)
+  tab.set_storage_full(false)
+  other = open_tab("/?level=gentle&lily=1&table=00800000040000060000000000000037c56bfd")
+  mark(tab, "KL")
+  expect progress(tab) == "2 of 20" and tab.is_visible(unsaved)
+  expect progress(other) == "4 of 20" and not other.is_visible(unsaved)
 }
