@@ -1,0 +1,49 @@
+// No message hides a refusal.
+import test_tabs { BrowserTab, css, open_blank_tab }
+
+import ./playing { mark, strike, text_of }
+
+with test_tabs
+
+data Screen { width: Int, height: Int }
+
+fn open_unable_to_save(screen: Screen, address: Str) -> BrowserTab {
+  tab = open_blank_tab()
+  tab.add_touch_screen()
+  tab.resize(screen.width, screen.height)
+  tab.visit(address)
+  tab.set_storage_full(true)
+  tab
+}
+
+// Scrolls, as far as the page can, until the target's lower edge is this far down the screen.
+fn scroll_to(tab: BrowserTab, selector: Str, y: Int) {
+  box = tab.bounding_box(css(selector))
+  tab.scroll_by(css("html"), 0, box.y + box.height - F64(y))
+}
+
+fn expect_readable(tab: BrowserTab, screen: Screen, words: Str) {
+  refusal = css(".refusal")
+  box = tab.bounding_box(refusal)
+  expect text_of(tab, ".refusal").starts_with(words)
+  expect box.y >= 0.0 and box.y + box.height <= F64(screen.height) + 0.5
+  expect box.x >= 0.0 and box.x + box.width <= F64(screen.width)
+  expect not tab.bounding_boxes(css("[role=alert], .toast, [role=tooltip]"))
+    .any(it => it.overlaps(box))
+
+  // Pointing fails if anything else is in the way, whatever it's called.
+  tab.point_at(refusal, box.width / 2.0, box.height / 2.0)
+}
+
+test "the warning about saving doesn't hide a refusal at the foot of a phone" {
+  screen = each(Screen { width: 360, height: 640 }, Screen { width: 390, height: 844 })
+  tab = open_unable_to_save(screen, "/")
+  mark(tab, "BA LB")
+  scroll_to(tab, "#square-11-0", screen.height - 10)
+  tab.tap("A over L")
+  expect_readable(tab, screen, "That would make a circle: A over L over B over A.")
+  strike(tab, 1, "I")
+  scroll_to(tab, ".layers", screen.height)
+  tab.tap("Strike gold J from the top layer")
+  expect_readable(tab, screen, "That would leave no way to stack pinhole 1.")
+}
