@@ -1,5 +1,5 @@
 // No message hides a refusal.
-import test_tabs { BrowserTab, css, open_blank_tab }
+import test_tabs { BrowserTab, css, open_blank_tab, open_tab, wait }
 
 import ./playing { mark, strike, text_of }
 
@@ -46,4 +46,48 @@ test "the warning about saving doesn't hide a refusal at the foot of a phone" {
   scroll_to(tab, ".layers", screen.height)
   tab.tap("Strike gold J from the top layer")
   expect_readable(tab, screen, "That would leave no way to stack pinhole 1.")
+}
+
+const screens: List<Screen> = [
+  Screen { width: 360, height: 640 },
+  Screen { width: 640, height: 320 },
+  Screen { width: 820, height: 500 },
+  Screen { width: 1056, height: 500 },
+  Screen { width: 1440, height: 700 },
+]
+
+test "a refusal can be read from wherever it was made, with every message showing" {
+  set_time_limit(3m)
+  screen = each(screens)
+  tab = open_unable_to_save(screen, "/?level=gentle&lily=1&table=damaged")
+  tab.press_in("Strike pink I from the top layer", "enter")
+  for square in ["J over K", "K over A", "A over B", "B over L"] { tab.press_in(square, "enter") }
+
+  // The first and last rows of the table and of the side view. The keys reach under a toast.
+  for (target, words) in [
+    ("#square-0-9", "That would make a circle"),
+    ("#square-11-0", "That would make a circle"),
+    ("#layer-0-9", "That would leave no way"),
+    ("#layer-1-8", "That would leave no way"),
+  ] {
+    for y in [45, screen.height] {
+      while tab.count(css(".toast")) < 4 { tab.press_in("Copy link", "enter") }
+      tab.focus(css(target))
+      scroll_to(tab, target, y)
+      tab.press("enter")
+      expect_readable(tab, screen, words)
+    }
+  }
+}
+
+test "a tooltip doesn't hide a refusal" {
+  screen = Screen { width: 1280, height: 800 }
+  tab = open_tab("/")
+  mark(tab, "BA LB AL")
+  for button in ["Undo", "Redo", "Clear the table"] {
+    tab.hover(button)
+    wait(1s)
+    expect text_of(tab, "[role=tooltip]") == button
+    expect_readable(tab, screen, "That would make a circle")
+  }
 }
