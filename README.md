@@ -34,6 +34,8 @@ It's written in Stet, whose pages are experimental. It has only been tried in Ch
 - Hint names a wrong mark, or else a wrong strike, or else the pinhole to look at, and explains the
   step if you ask.
 - Undo, Redo, Clear, saving, a second tab and a float treat strikes as they do marks.
+- While your latest move isn't saved, a line along the top of the screen says so. It can't be
+  dismissed, and goes once a save works. You can still play to the end.
 - Gentle, Tricky and Deep lilies have stacks of up to three, four and five petals. Each level has
   9,999. The address names the lily, so you can send it to a friend, and the browser keeps your
   tables and your place in each level. A level goes back to the lily last open there, even if a link
@@ -128,6 +130,7 @@ plain.tests has a slow, plain version of the reasoning, for these tests to compa
 - That copying isn't a move. The tests use a stand-in for a browser that won't copy.
 - That no link changes your table until you choose that. Random links, answers and moves in three
   tabs are compared with a plain model (link_model.tests).
+- That the page says when a move isn't saved, for each kind of move.
 - That at 360 pixels wide each petal of a stack of five is at least 44 pixels square, Copy link
   and a link's question fit, and a refusal is on the screen wherever you tapped. That's in Chromium
   with a simulated touch screen.
@@ -160,7 +163,10 @@ The brief leaves these open.
 - If another tab changes this lily's table, that clears Undo and takes the lily out of the water.
   What it does with other lilies disturbs nothing. Chromium tells a frozen tab what it missed, and a
   tab that isn't told finds out when it next saves. If its lily's table has changed, that move is
-  dropped, and it shows the newest table.
+  dropped, and it says so and shows the newest table.
+- A tab with moves that it couldn't save keeps them, and stops following the other tabs. If one of
+  those then saves, this one can't until it's reloaded, and goes on saying that its moves aren't
+  saved. Copy link will carry its table across.
 - Pressing a struck petal takes that one strike back, whether Strike or Put is chosen. A put that
   has nothing left to strike isn't a move, so Undo gains no step.
 - If a strike leaves its own pinhole with no stack, that's the pinhole that the note names.
@@ -194,7 +200,8 @@ leaves these:
 - extra/sortable. Dragging a stack into order would commit you to pairs that you don't know yet.
 - A dialog for a link's question. You can look at your table, and play on, without answering.
 - Toasts, except for word about links. Hints and refusals have to stay beside the table or the side
-  view while you think about them, and go with your next move.
+  view while you think about them, and go with your next move. Word that a move isn't saved mustn't
+  be dismissed, so the storage slot's own notice is left too.
 - Tabs and menus. The levels, and Strike and Put, are the look's segmented buttons, with no panels of
   their own.
 - widgets/list_keys. It goes along one list, and in the side view Up and Down have to find the

@@ -12,6 +12,7 @@ import ./link_question { LinkQuestion }
 import ./picker { Picker }
 import ./pinholes { CloseUp, PinholeList }
 import ./pond { Pond }
+import ./unsaved { Unsaved }
 import ./worksheet { Worksheet, show_hint }
 
 with Copier = BrowserCopier {}
@@ -38,6 +39,7 @@ view Page() {
   }
 
   <main class="light" on.keydown={if @listener.press(event, commands) is some(id) { run(id) }}>
+    <Unsaved/>
     <header class="masthead">
       <hgroup>
         <h1>"Which Petal Opens First"</h1>

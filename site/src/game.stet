@@ -29,7 +29,11 @@ pub type Notice =
   | snagged(Pair)
   | bloomed
 
-live saved = storage.slot("journal", Journal {}, on.outside_change: catch_up())
+live saved = storage.slot("journal", Journal {}, shows_notice: false, on.outside_change: catch_up())
+pub live has_save_failed = @saved.has_failed
+
+// Whether the latest move was left out, because another tab had changed the table first.
+pub var is_move_dropped = false
 
 pub var id = linked_lily() else @saved.value.latest()
 
@@ -142,6 +146,7 @@ pub fn open(chosen: LilyId) {
     it.put(it.entry(chosen))
   })
 
+  @is_move_dropped = false
   start_afresh()
 }
 
@@ -221,6 +226,7 @@ fn set_work(work: Work) {
   (current, seen) = (@id, @seen_work)
   @saved.change(it => it.replace_work(current, seen, work))
   @seen_work = @journal.entry(@id).work()
+  @is_move_dropped = @seen_work != work
   @offered = none
   fold_up()
 }

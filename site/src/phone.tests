@@ -99,6 +99,13 @@ test "a link's question is on the first screen, and can be answered by touch" {
   expect tab.count(css(".link-question")) == 0
 }
 
+test "word that a move isn't saved is on the screen, and moves nothing from under a finger" {
+  tab = open_phone()
+  tab.set_storage_full(true)
+  tap_at(tab, each("#square-0-1", "#layer-0-10"), 300)
+  expect is_on_screen(tab, ".unsaved")
+}
+
 test "word of a link that can't be read is on the first screen, and doesn't hide a refusal" {
   tab = open_phone()
   tab.visit("/?level=deep&lily=7&table=!!!")

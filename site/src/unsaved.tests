@@ -77,6 +77,15 @@ test "every kind of move says so if it's dropped for another tab's, until a save
   expect not tab.is_visible(dropped) and not tab.is_visible(unsaved)
 }
 
+test "word of a dropped move doesn't follow you to another lily" {
+  tab = open_tab("/")
+  while_frozen(tab, other => mark(other, "BD"))
+  mark(tab, "BA")
+  expect tab.is_visible(dropped)
+  tab.click("Next lily")
+  expect not tab.is_visible(dropped)
+}
+
 test "a tab that another has saved ahead of keeps its moves, and says that they aren't saved" {
   tab = open_tab("/")
   tab.set_storage_full(true)
