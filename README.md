@@ -28,7 +28,7 @@ It's written in Stet, whose pages are experimental. It has only been tried in Ch
   pinhole's stacks left, until nothing more follows. Pencil counts as filled, and goes when you take
   back what it rested on.
 - A move is refused if your marks would make a circle, or a pinhole would have no stack left. The
-  note names the circle or the pinhole, and you needn't scroll to see it.
+  note names the circle or the pinhole. You needn't scroll to see it, and no message hides it.
 - A pinhole gets a cross when none of its stacks left fits its facts, and a tick when just one is
   left and it fits. The list shows which pinholes have strikes.
 - Hint names a wrong mark, or else a wrong strike, or else the pinhole to look at, and explains the
@@ -134,6 +134,7 @@ plain.tests has a slow, plain version of the reasoning, for these tests to compa
 - That at 360 pixels wide each petal of a stack of five is at least 44 pixels square, Copy link
   and a link's question fit, and a refusal is on the screen wherever you tapped. That's in Chromium
   with a simulated touch screen.
+- That no message hides a refusal, on screens from 360 to 1,440 pixels wide (refusal.tests).
 - That the flower, the side view and a hint's first words give nothing away. A view can't read the
   answer, since the compiler keeps the puzzle inside game.stet, but a hint holds its pair's answer
   before it's asked to show it.
@@ -178,8 +179,9 @@ The brief leaves these open.
   for another lily, or is one that the page would have refused.
 - A link doesn't carry the order of your moves. So if several are wrong, a friend's hint may name a
   different one first.
-- Word that a link's table couldn't be read stays until you dismiss it. On a narrow screen, toasts
-  are at the top, so that they don't hide a refusal.
+- Word that a link's table couldn't be read stays until you dismiss it.
+- On a narrow screen, toasts are at the top, and while one shows a refusal is at the foot. The table's
+  buttons have their tooltips above them, since the note is below.
 
 The owner has settled these, and the levels' limits above.
 

@@ -38,11 +38,17 @@ h2 { font-family: var(--font-heading); font-size: 1.3rem; font-weight: 600 }
 .help h2 { outline: none }
 .help li, .help h2 + p, .help ol + p { margin-block-start: 0.6rem }
 
+/* A refusal stays on the screen, even if its own place is further down, and over all but toasts. */
+.refusal { position: sticky; bottom: 0; z-index: 2 }
+
 @media (width < 66rem) {
   main { grid-template-columns: repeat(2, minmax(0, 1fr)) }
 
-  /* At the foot of the screen, a toast would hide a refusal. */
+  /* Toasts have no column to themselves here, so they take the top of the screen, and a refusal
+     takes the foot. The side view keeps its height meanwhile, so that the table doesn't move. */
   .toasts { --toasts-inset: 1rem 1rem auto auto }
+  main:has(.toast) .refusal { position: fixed; inset-inline: 0.75rem }
+  main:has(.toast) .close-up:has(.refusal)::after { content: ""; height: var(--caption-height) }
 }
 
 @media (width < 44rem) {

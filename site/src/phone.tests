@@ -106,6 +106,16 @@ test "word that a move isn't saved is on the screen, and moves nothing from unde
   expect is_on_screen(tab, ".unsaved")
 }
 
+test "the table stays where it is when a refused strike makes way for a toast" {
+  tab = open_phone()
+  strike(tab, 1, "BCDE")
+  tab.tap("Copy link")
+  before = tab.bounding_box(css(".close-up")).height
+  tap_at(tab, "#layer-0-10", 300)
+  expect (tab.bounding_box(css(".close-up")).height - before).abs() < 0.5
+  expect is_on_screen(tab, ".refusal") and is_on_screen(tab, ".toast")
+}
+
 test "word of a link that can't be read is on the first screen, and doesn't hide a refusal" {
   tab = open_phone()
   tab.visit("/?level=deep&lily=7&table=!!!")

@@ -5,6 +5,4 @@
 
 .note { min-height: 5.4rem; padding: 0.7rem 0.9rem; border-radius: 0.75rem; background: #ede5d3; font-size: 0.9rem }
 .note.trouble { background: #f9dcd3; color: #7a2412 }
-
-/* A refused mark's note stays on the screen, even if its own place is further down. */
-.note.refusal { position: sticky; bottom: 0; min-height: 0 }
+.note.refusal { min-height: 0 }

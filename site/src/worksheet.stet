@@ -19,11 +19,13 @@ pub view Worksheet() {
       <span class="progress muted end">"{game.filled_count} of {game.pair_count} pairs"</span>
     </header>
     <PairTable key={game.lily}/>
+    // Below these buttons, a tooltip would hide a refusal.
     <div class="row tools">
       <button
         class="ghost icon"
         aria-label="Undo"
         data-tip="Undo"
+        data-tip-side="top"
         disabled={not game.history.can_undo()}
         on.click={game.step_back()}
       >
@@ -33,6 +35,7 @@ pub view Worksheet() {
         class="ghost icon"
         aria-label="Redo"
         data-tip="Redo"
+        data-tip-side="top"
         disabled={not game.history.can_redo()}
         on.click={game.step_forward()}
       >
@@ -42,6 +45,7 @@ pub view Worksheet() {
         class="ghost icon"
         aria-label="Clear the table"
         data-tip="Clear the table"
+        data-tip-side="top"
         disabled={game.is_blank}
         on.click={game.clear()}
       >
