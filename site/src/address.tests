@@ -41,3 +41,21 @@ test "a link that names no lily gives no table, and says so until that's dismiss
   tab.click("Dismiss")
   expect tab.count(css(".toast")) == 0
 }
+
+test "whatever an address gives, the page opens the lily that it names or says that there's none" {
+  set_time_limit(120s)
+  level = each("", "&level=gentle", "&level=deep", "&level=Deep", "&level")
+  number = each("", "&lily=1", "&lily=7.", "&lily=0")
+  table_part = each("", "&table={code}", "&table=")
+  tab = open_tab("/?from=chat{level}{number}{table_part}")
+
+  is_named = level is "&level=gentle" | "&level=deep" and number == "&lily=1"
+  is_deep = is_named and level == "&level=deep"
+  has_its_table = is_named and not is_deep and table_part == "&table={code}"
+  expect tab.address() == if is_deep { "/?level=deep&lily=1" } else { "/?level=gentle&lily=1" }
+  expect progress(tab).cut(' ').0 == if has_its_table { "4" } else { "0" }
+  expect (tab.stored(:local, "journal") is not none) == has_its_table
+  expect tab.is_visible(no_lily) == (not is_named and "{level}{number}{table_part}" != "")
+  expect tab.is_visible("The table in that link couldn’t be read.")
+    == (is_named and table_part != "" and not has_its_table)
+}
