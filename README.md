@@ -40,6 +40,8 @@ It's written in Stet, whose pages are experimental. It has only been tried in Ch
   9,999. The address names the lily, so you can send it to a friend, and the browser keeps your
   tables and your place in each level. A level goes back to the lily last open there, even if a link
   opened it.
+- If an address gives a level, a lily or a table but names no real lily, the page opens what the bare
+  address would, takes no table from it, and says that the link names no lily.
 - Copy link copies a link to the lily with just your marks and strikes, right or wrong, or shows it
   if the browser won't copy. With none, it's the lily's plain link. Copying isn't a move, and a lily
   that's afloat stays afloat. A link has no spaces, quotes or brackets, and at most 1,000
@@ -130,7 +132,7 @@ plain.tests has a slow, plain version of the reasoning, for these tests to compa
 - That copying isn't a move. The tests use a stand-in for a browser that won't copy.
 - That no link changes your table until you choose that. Random links, answers and moves in three
   tabs are compared with a plain model (link_model.tests).
-- That the page says when a move isn't saved, for each kind of move.
+- That the page says when a move isn't saved, for each kind of move, and when a link names no lily.
 - That at 360 pixels wide each petal of a stack of five is at least 44 pixels square, Copy link
   and a link's question fit, and a refusal is on the screen wherever you tapped. That's in Chromium
   with a simulated touch screen.
@@ -179,7 +181,7 @@ The brief leaves these open.
   for another lily, or is one that the page would have refused.
 - A link doesn't carry the order of your moves. So if several are wrong, a friend's hint may name a
   different one first.
-- Word that a link's table couldn't be read stays until you dismiss it.
+- Word that a link names no lily, or that its table couldn't be read, stays until you dismiss it.
 - On a narrow screen, toasts are at the top, and while one shows a refusal is at the foot. The table's
   buttons have their tooltips above them, since the note is below.
 

@@ -37,8 +37,10 @@ pub var is_move_dropped = false
 
 pub var id = linked_lily() else @saved.value.latest()
 
-// This is kept for `open_linked_table`, since the address soon loses it.
+// These are kept for `open_link`, since the address soon loses them.
 var linked_table = router.query("table")
+var is_link_to_no_lily =
+  linked_lily() is none and ["level", "lily", "table"].any(part => router.query(part) is not none)
 
 // A link's table, while the player is being asked whether it should replace theirs.
 pub var offered: Sheet? = none
@@ -118,7 +120,12 @@ pub fn link_query() -> Text {
   "{plain_query()}{table_part}"
 }
 
-task open_linked_table {
+task open_link {
+  if @is_link_to_no_lily {
+    toasts.show("That link names no lily.", kind: :warning, duration: 0s)
+    return
+  }
+
   code = @linked_table else return
   linked = sheet_from(code, @id, @lily, @pinholes) else {
     toasts.show("The table in that link couldn’t be read.", kind: :warning, duration: 0s)

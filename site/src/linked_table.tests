@@ -12,6 +12,7 @@ const code = "00800000040000060000000000000037c56bfd"
 const link = "{plain_link}&table={code}"
 
 const unreadable = "The table in that link couldn’t be read."
+const no_lily = "That link names no lily."
 
 test "a link's table is saved like any other, and reloading keeps the moves made since" {
   tab = open_tab(link)
@@ -39,8 +40,11 @@ test "a table that can't be read is reported, and the lily opens as its plain li
 test "a link's table never goes on another lily" {
   tab = open_tab("/?level=gentle&lily=2")
   mark(tab, "AB")
-  tab.visit("/?{each("level=gentle&lily=2", "level=gentle&lily=0", "lily=1")}&table={code}")
-  expect progress(tab) == "1 of 18" and tab.is_visible(unreadable)
+  (query, message) =
+    each(("level=gentle&lily=2", unreadable), ("level=gentle&lily=0", no_lily), ("lily=1", no_lily))
+  tab.visit("/?{query}&table={code}")
+  expect progress(tab) == "1 of 18" and tab.is_visible(message)
+  expect tab.count(css(".toast, .link-question")) == 1
 }
 
 test "a link to the table that you already have isn't a move, whatever order you made it in" {
