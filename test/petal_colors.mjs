@@ -11,8 +11,20 @@ import { setTimeout as sleep } from "node:timers/promises";
 
 // Deep 7's petals, by the red, green and blue of their paper.
 const papers = { ACHK: "255,255,255", BEGJ: "246,200,76", DFIL: "245,154,184" };
-const places = { "side view": ".layers .petal-chip", table: "th .petal-chip", list: ".chips .petal-chip" };
-const themes = { "automatic dark theme": { isDarkened: true } };
+const places = {
+  "side view": ".layers .petal-chip",
+  table: "th .petal-chip",
+  list: ".chips .petal-chip",
+  flower: ".label",
+};
+
+const themes = {
+  "light mode": {},
+  "dark mode": { scheme: "dark" },
+  "automatic dark theme": { scheme: "dark", isDarkened: true },
+  "light high contrast": { forcedColors: "active" },
+  "dark high contrast": { scheme: "dark", forcedColors: "active" },
+};
 
 const server = createServer((request, response) => {
   const path = new URL(request.url, "http://site").pathname.replace(/\/$/, "/index.html");
@@ -65,7 +77,7 @@ async function look(png, selector) {
   });
 }
 
-async function faultsWith({ isDarkened = false }) {
+async function faultsWith({ scheme = "light", forcedColors = "none", isDarkened = false }) {
   const { targetId } = await send("Target.createTarget", { url: "about:blank" });
   const { sessionId } = await send("Target.attachToTarget", { targetId, flatten: true });
   const ask = (method, params) => send(method, params, sessionId);
@@ -73,6 +85,9 @@ async function faultsWith({ isDarkened = false }) {
     (await ask("Runtime.evaluate", { expression, awaitPromise: true, returnByValue: true })).result.value;
 
   await ask("Emulation.setDeviceMetricsOverride", { width: 1280, height: 900, deviceScaleFactor: 2, mobile: false });
+  await ask("Emulation.setEmulatedMedia", {
+    features: [{ name: "prefers-color-scheme", value: scheme }, { name: "forced-colors", value: forcedColors }],
+  });
   await ask("Emulation.setAutoDarkModeOverride", { enabled: isDarkened });
   await ask("Page.navigate", { url: `http://127.0.0.1:${server.address().port}/?level=deep&lily=7` });
   while (!(await run(`document.querySelector(".petal-chip") !== null`))) await sleep(100);
