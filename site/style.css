@@ -9,7 +9,13 @@
   --font-heading: "Iowan Old Style", Palatino, Georgia, "Liberation Serif", serif;
 }
 
+/* The clues are about color, so `only` asks a browser not to darken the page by force. */
+:root, .light { color-scheme: only light }
+
 html, body { background: #f9f5ea }
+
+/* Nor may high contrast recolor a petal. */
+.paper-pink, .paper-white, .paper-gold { forced-color-adjust: none }
 
 .paper-pink { --paper: #f59ab8; --edge: #b83a6b }
 .paper-white { --paper: #ffffff; --edge: #5f7487 }
