@@ -3,16 +3,21 @@
 // turn that on or see its effect, so this reads the pixels of the built site in Chromium.
 import { spawn } from "node:child_process";
 import { once } from "node:events";
-import { mkdtempSync, readFileSync, rmSync } from "node:fs";
+import { mkdtempSync, readFileSync } from "node:fs";
+import { rm } from "node:fs/promises";
 import { createServer } from "node:http";
 import { tmpdir } from "node:os";
 import { join } from "node:path";
 import { setTimeout as sleep } from "node:timers/promises";
 
-// Deep 7's petals, by the red, green and blue of their paper.
+// Deep 7, with L over B and B over A, which settle each layer of the first pinhole.
+const link = "/?level=deep&lily=7&table=020002000000000000000000000000000000000000000000000000d1765316";
+
+// Its petals, by the red, green and blue of their paper.
 const papers = { ACHK: "255,255,255", BEGJ: "246,200,76", DFIL: "245,154,184" };
 const places = {
   "side view": ".layers .petal-chip",
+  "settled layers": ".leaf.known",
   table: "th .petal-chip",
   list: ".chips .petal-chip",
   flower: ".label",
@@ -22,6 +27,7 @@ const themes = {
   "light mode": {},
   "dark mode": { scheme: "dark" },
   "automatic dark theme": { scheme: "dark", isDarkened: true },
+  "automatic dark theme on a light device": { isDarkened: true },
   "light high contrast": { forcedColors: "active" },
   "dark high contrast": { scheme: "dark", forcedColors: "active" },
 };
@@ -53,7 +59,9 @@ chromium.stdio[4].setEncoding("utf8").on("data", (text) => {
   received = messages.pop();
   for (const reply of messages.map((it) => JSON.parse(it))) waiting[reply.id]?.(reply);
 });
-chromium.on("exit", () => waiting.forEach((answer) => answer({ error: { message: "Chromium stopped" } })));
+chromium.on("exit", (code) => {
+  if (code !== 0) throw Error("Chromium stopped, or took too long");
+});
 
 function send(method, params, sessionId) {
   return new Promise((resolve, reject) => {
@@ -89,8 +97,12 @@ async function faultsWith({ scheme = "light", forcedColors = "none", isDarkened 
     features: [{ name: "prefers-color-scheme", value: scheme }, { name: "forced-colors", value: forcedColors }],
   });
   await ask("Emulation.setAutoDarkModeOverride", { enabled: isDarkened });
-  await ask("Page.navigate", { url: `http://127.0.0.1:${server.address().port}/?level=deep&lily=7` });
-  while (!(await run(`document.querySelector(".petal-chip") !== null`))) await sleep(100);
+  await ask("Page.navigate", { url: `http://127.0.0.1:${server.address().port}${link}` });
+  for (let tries = 0; !(await run(`document.querySelector(".leaf.known") !== null`)); tries++) {
+    if (tries === 300) throw Error("the link's table didn't open");
+    await sleep(100);
+  }
+
   const { data } = await ask("Page.captureScreenshot");
 
   const faults = new Set();
@@ -115,8 +127,8 @@ try {
     }
   }
 } finally {
-  chromium.kill();
+  send("Browser.close");
   await closed;
   server.close();
-  rmSync(profile, { recursive: true, maxRetries: 10 });
+  await rm(profile, { recursive: true, maxRetries: 10 });
 }
