@@ -7,9 +7,15 @@ the lily. If you're right it opens layer by layer, and if not, a petal snags.
     stet run --watch    # serves it at http://127.0.0.1:8080, and needs Node 22.15 or later
     stet prove
     stet test           # about two minutes, and a few tests need Chromium
+    stet test --scripts # also checks the petals' colors on the built site, in Chromium
     slow/every_lily.sh  # about five minutes; run it after changing the setter or the solver
 
 It's written in Stet, whose pages are experimental. It has only been tried in Chromium.
+
+The clues are about color, so petals keep their colors and dark letters in dark mode, high contrast
+and Chromium's automatic dark theme. Some browsers and extensions darken pages in their own way and
+give a page no say, as does a screen that inverts its colors. White petals may then look black, but
+their shapes still tell: white is round, gold is square and pink has a point.
 
 ## Playing
 
@@ -147,8 +153,9 @@ plain.tests has a slow, plain version of the reasoning, for these tests to compa
   is compared with the plain version after each move. As these tests run, two tested claims check
   that the open petals match what the page says, though a long test only samples them (game.stet).
 
-A test checks that style.css gives each paper the color that it's called. Apart from that and the
-phone's tests, nothing checks how the style sheets look, or the animation.
+A test checks that style.css gives each paper the color that it's called, and test/petal_colors.mjs
+that Chromium draws Deep 7's petals in those colors in each theme. Apart from those and the tests of
+phones and refusals, nothing checks how the style sheets look, or the animation.
 
 ## Choices
 

@@ -17,6 +17,22 @@ html, body { background: #f9f5ea }
 /* Nor may high contrast recolor a petal. */
 .paper-pink, .paper-white, .paper-gold { forced-color-adjust: none }
 
+/* On a device that's set to light, Chromium darkens the page whatever it asks, and --canvas is then
+   black. It leaves light on dark alone, so petals are painted in negative and turned back. */
+@property --canvas { syntax: "<color>"; inherits: true; initial-value: white }
+main { --canvas: light-dark(white, black) }
+
+@container style(--canvas: black) {
+  main .leaf.known { position: relative }
+  main .leaf.known::before { content: ""; position: absolute; inset: 0; border-radius: inherit }
+  main .leaf.known::before, main .petal-chip {
+    background: rgb(from var(--paper) calc(255 - r) calc(255 - g) calc(255 - b));
+    color: rgb(from var(--ink) calc(255 - r) calc(255 - g) calc(255 - b));
+    border-color: rgb(from var(--edge) calc(255 - r) calc(255 - g) calc(255 - b));
+    filter: invert(1);
+  }
+}
+
 .paper-pink { --paper: #f59ab8; --edge: #b83a6b }
 .paper-white { --paper: #ffffff; --edge: #5f7487 }
 .paper-gold { --paper: #f6c84c; --edge: #9a6a08 }
