@@ -6,7 +6,7 @@ the lily. If you're right it opens layer by layer, and if not, a petal snags.
 
     stet run --watch    # serves it at http://127.0.0.1:8080, and needs Node 22.15 or later
     stet prove
-    stet test           # about two minutes, and a few tests need Chromium
+    stet test           # about five minutes, and a few tests need Chromium
     stet test --scripts # also checks the petals' colors on the built site, in Chromium
     slow/every_lily.sh  # about five minutes; run it after changing the setter or the solver
 
@@ -46,8 +46,8 @@ their shapes still tell: white is round, gold is square and pink has a point.
   9,999. The address names the lily, so you can send it to a friend, and the browser keeps your
   tables and your place in each level. A level goes back to the lily last open there, even if a link
   opened it.
-- If an address gives a level, a lily or a table but names no real lily, the page opens what the bare
-  address would, takes no table from it, and says that the link names no lily.
+- If an address gives a level, a lily or a table but names no real lily, the page opens what the
+  bare address would, takes no table from it, and says that the link names no lily.
 - Copy link copies a link to the lily with just your marks and strikes, right or wrong, or shows it
   if the browser won't copy. With none, it's the lily's plain link. Copying isn't a move, and a lily
   that's afloat stays afloat. A link has no spaces, quotes or brackets, and at most 1,000
@@ -189,8 +189,8 @@ The brief leaves these open.
 - A link doesn't carry the order of your moves. So if several are wrong, a friend's hint may name a
   different one first.
 - Word that a link names no lily, or that its table couldn't be read, stays until you dismiss it.
-- On a narrow screen, toasts are at the top, and while one shows a refusal is at the foot. The table's
-  buttons have their tooltips above them, since the note is below.
+- On a narrow screen, toasts are at the top, and while one shows a refusal is at the foot. The
+  table's buttons have their tooltips above them, since the note is below.
 
 The owner has settled these, and the levels' limits above.
 

@@ -37,8 +37,10 @@ pub var is_move_dropped = false
 
 pub var id = linked_lily() else @saved.value.latest()
 
-// These are kept for `open_link`, since the address soon loses them.
+// This is kept for `open_link`, since the address soon loses it.
 var linked_table = router.query("table")
+
+// An address with none of these parts isn't a link to a lily at all.
 var is_link_to_no_lily =
   linked_lily() is none and ["level", "lily", "table"].any(part => router.query(part) is not none)
 

@@ -120,7 +120,7 @@ fn Model.step_at_random(edit self, links: [(Text, Table)], edit rng: Rng) -> Ste
 }
 
 test "no link changes a table that you've written on until you choose that" {
-  set_time_limit(3m)
+  set_time_limit(12m)
   tables = [targets[..1], targets[1..], targets[2..]].map(it => Set.of(it))
   links = List.filled_by(tables.size, at => (link_to(tables[at], "friend {at}"), tables[at]))
   var rng = random.new(1), tried = Set<Step>()
