@@ -113,3 +113,14 @@ test "the keys answer the question, and then undo it" {
   tab.press("ctrl+z")
   expect progress(tab) == "20 of 20"
 }
+
+test "Copy link copies your own table while the question is open, and leaves it open" {
+  tab = open_tab("/")
+  mark(tab, "DC")
+  tab.visit(link_a)
+  expect asks(tab)
+  tab.click("Copy link")
+  expect asks(tab) and progress(tab) == "1 of 20"
+  expect tab.copied()
+    == "https://page.test/?level=gentle&lily=1&table=008000000000000000000000000000417311f8"
+}

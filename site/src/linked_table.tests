@@ -81,3 +81,12 @@ test "a link opens when nothing can be saved" {
   expect progress(tab) == "4 of 20"
   expect tab.is_visible("Your changes couldn't be saved on this device.")
 }
+
+test "a link's parts can come in any order, and its table is saved in the form that's pinned here" {
+  tab = open_tab("/?table={code}&lily=1&level=gentle")
+  expect progress(tab) == "4 of 20" and tab.address() == plain_link
+  expect tab.count(css(".toast, .link-question, .unsaved")) == 0
+  tab.click("Deep")
+  expect tab.stored(:local, "journal")
+    == `{"entries":[{"id":{"level":"gentle","number":1},"marks":[{"upper":3,"lower":2},{"upper":8,"lower":9}],"strikes":[{"spot":{"row":2,"column":3},"layer":0,"petal":4},{"spot":{"row":2,"column":3},"layer":0,"petal":5}],"has_bloomed":false},{"id":{"level":"deep","number":1},"marks":[],"strikes":[],"has_bloomed":false}]}`
+}

@@ -1,7 +1,7 @@
 import random
 import test_tabs { css, open_tab, role, wait }
 
-import ./playing { mark, solution, text_of }
+import ./playing { mark, put, solution, text_of }
 
 with test_tabs
 
@@ -129,4 +129,22 @@ test "each level goes back to where it was left, after any walk among the lilies
 
     expect tab.address() == "/?level={level.name}&lily={places[Int(level)]}"
   }
+}
+
+test "pressing the level that you're on changes nothing, and Put stays chosen until a reload" {
+  tab = open_tab("/")
+  mark(tab, solution)
+  put(tab, 1, "I")
+  tab.click("Float the lily")
+  wait(10s)
+  put(tab, 1, "I")
+  tab.click(css(".pinholes li:nth-child(4) .pinhole"))
+  tab.click("Gentle")
+  expect text_of(tab, ".note b") == "B, H and K opened first."
+  expect text_of(tab, ".pinhole[aria-pressed=true] .ordinal") == "4" and tab.is_enabled("Undo")
+  tab.click("Try another")
+  expect text_of(tab, ".lily-name") == "Lily 2" and text_of(tab, ".pin.chosen") == "1"
+  expect text_of(tab, ".tools [aria-pressed=true]") == "Put"
+  tab.reload()
+  expect text_of(tab, ".tools [aria-pressed=true]") == "Strike"
 }

@@ -1,7 +1,7 @@
 // No message hides a refusal.
 import test_tabs { BrowserTab, css, open_blank_tab, open_tab, wait }
 
-import ./playing { mark, strike, text_of }
+import ./playing { mark, progress, strike, text_of }
 
 with test_tabs
 
@@ -90,4 +90,27 @@ test "a tooltip doesn't hide a refusal" {
     expect text_of(tab, "[role=tooltip]") == button
     expect_readable(tab, screen, "That would make a circle")
   }
+}
+
+test "a refused mark isn't a move, so Redo still works, and that ends the refusal" {
+  tab = open_tab("/")
+  mark(tab, "HI IJ DC")
+  tab.click("Undo")
+  mark(tab, "JH")
+  expect text_of(tab, ".note.refusal").starts_with("That would make a circle")
+  expect progress(tab) == "3 of 20" and tab.is_enabled("Redo")
+  tab.click("Redo")
+  expect progress(tab) == "4 of 20" and tab.count(css(".refusal, .trouble")) == 0
+}
+
+test "the side view repeats a refused strike only at the pinhole where it was tried" {
+  words = "That would leave no way to stack pinhole 1. Take back a strike or a mark first."
+  tab = open_tab("/")
+  strike(tab, 1, "IJ")
+  expect text_of(tab, ".note p") == words and text_of(tab, ".caption") == words
+  tab.click("Next pinhole")
+  expect text_of(tab, ".note p") == words
+  expect text_of(tab, ".caption") == "Side view: what your table allows in each layer."
+  tab.click("Previous pinhole")
+  expect text_of(tab, ".note p") == words and text_of(tab, ".caption") == words
 }

@@ -1,7 +1,7 @@
 // If your latest move isn't saved, the page says so.
 import test_tabs { BrowserTab, open_tab, wait }
 
-import ./playing { mark, progress, put, strike, while_frozen }
+import ./playing { mark, progress, put, solution, strike, text_of, while_frozen }
 
 with test_tabs
 
@@ -96,4 +96,34 @@ test "a tab that another has saved ahead of keeps its moves, and says that they 
   mark(tab, "KL")
   expect progress(tab) == "2 of 20" and tab.is_visible(unsaved)
   expect progress(other) == "4 of 20" and not other.is_visible(unsaved)
+}
+
+test "with storage full, a link's question brings no warning until its table is used" {
+  tab = open_tab("/")
+  mark(tab, solution)
+  tab.set_storage_full(true)
+  tab.visit("/?level=gentle&lily=1&table=00800000040000060000000000000037c56bfd")
+  expect tab.is_visible("Use the link’s")
+  expect progress(tab) == "20 of 20" and not tab.is_visible(unsaved)
+  tab.click("Use the link’s")
+  expect progress(tab) == "4 of 20" and tab.is_visible(unsaved)
+  tab.reload()
+  expect progress(tab) == "20 of 20" and not tab.is_visible(unsaved)
+}
+
+test "unsaved moves last from lily to lily, and going to another saves them once there's room" {
+  tab = open_tab("/")
+  tab.set_storage_full(true)
+  mark(tab, "IJ DC")
+  tab.click("Next lily")
+  expect progress(tab) == "0 of 18" and tab.is_visible(unsaved)
+  tab.click("Previous lily")
+  expect progress(tab) == "2 of 20" and tab.is_visible(unsaved)
+  tab.set_storage_full(false)
+  tab.click("Next lily")
+  expect not tab.is_visible(unsaved)
+  tab.reload()
+  expect text_of(tab, ".lily-name") == "Lily 2"
+  tab.click("Previous lily")
+  expect progress(tab) == "2 of 20"
 }
