@@ -1,6 +1,6 @@
 import test_tabs { css, open_tab, wait }
 
-import ./playing { mark, solution, text_of }
+import ./playing { float_to_the_end, float_until_first_wave, mark, open_filled, solution, text_of }
 
 with test_tabs
 
@@ -8,8 +8,7 @@ test "a right table opens layer by layer" {
   tab = open_tab("/")
   expect tab.is_disabled("Float the lily")
   mark(tab, solution)
-  tab.click("Float the lily")
-  wait(2s)
+  float_until_first_wave(tab)
   expect text_of(tab, ".open-petal") == "B|H|K" and tab.count(css(".risen")) == 3
   expect tab.count(css(".risen:is([data-petal=B], [data-petal=H], [data-petal=K])")) == 3
   expect text_of(tab, ".open-petal.paper-pink") == "B|K"
@@ -24,24 +23,20 @@ test "a wrong table snags, and can be mended and floated again" {
   tab = open_tab("/")
   mark(tab, "{solution} CD")
   tab.click("B over C")
-  tab.click("Float the lily")
-  wait(10s)
+  float_to_the_end(tab)
   expect text_of(tab, ".note b") == "C tried to rise, but it’s caught under D."
   expect text_of(tab, ".open-petal") == "B|H|K" and tab.count(css(".heart")) == 0
   expect tab.count(css(".square.snagged")) == 2
   expect tab.count(css("g:has(> .snagged.paper-white) + g > .snagged.paper-gold")) == 1
   mark(tab, "DC")
   expect tab.count(css(".open-petal")) == 0
-  tab.click("Float the lily")
-  wait(10s)
+  float_to_the_end(tab)
   expect tab.count(css(".open-petal")) == 12
 }
 
 test "changing the table takes the lily out of the water" {
-  tab = open_tab("/")
-  mark(tab, solution)
-  tab.click("Float the lily")
-  wait(2s)
+  tab = open_filled()
+  float_until_first_wave(tab)
   tab.click("Undo")
   wait(10s)
   expect tab.count(css(".open-petal, .heart")) == 0 and tab.is_disabled("Float the lily")

@@ -2,8 +2,8 @@
 import test_tabs { BrowserTab, css, open_tab, wait }
 
 import ./playing {
-  choose_pinhole, mark, pencil, progress, put, solution, strike, struck_petals, text_of,
-  unstruck_petals,
+  choose_pinhole, float_to_the_end, float_until_first_wave, mark, open_filled, pencil, progress,
+  put, strike, struck_petals, text_of, unstruck_petals,
 }
 
 with test_tabs
@@ -73,10 +73,8 @@ test "wrong work travels as it is" {
 }
 
 test "a lily stays afloat while its link is copied, and its bloom doesn't travel" {
-  tab = open_tab("/")
-  mark(tab, solution)
-  tab.click("Float the lily")
-  wait(2s)
+  tab = open_filled()
+  float_until_first_wave(tab)
   link = copied_link(tab)
   expect tab.count(css(".open-petal")) == 3
   wait(10s)
@@ -86,8 +84,7 @@ test "a lily stays afloat while its link is copied, and its bloom doesn't travel
   friend = open_elsewhere(link)
   expect progress(friend) == "20 of 20" and friend.count(css(".folded")) == 12
   expect friend.attribute("Gentle", "aria-description") == "0 in bloom"
-  friend.click("Float the lily")
-  wait(10s)
+  float_to_the_end(friend)
   expect text_of(friend, ".note b") == "B, H and K opened first."
 }
 
@@ -154,8 +151,7 @@ test "a browser that won't copy shows the link" with Copier = RefusingCopier {} 
 }
 
 test "a lily blooms behind the link that's shown" with Copier = RefusingCopier {} {
-  tab = open_tab("/")
-  mark(tab, solution)
+  tab = open_filled()
   for button in ["Float the lily", "Copy link"] { tab.click(button) }
   wait(10s)
   tab.click("Back to the lily")

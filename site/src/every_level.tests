@@ -1,11 +1,11 @@
 // Plays lilies of every level on the page. The page makes its lily in JavaScript and these tests
 // make theirs natively, so they also show that a number gives the same lily in both.
-import test_tabs { BrowserTab, css, open_tab, role, wait }
+import test_tabs { BrowserTab, css, open_tab, role }
 
 import ./facts { colors_of }
 import ./lily { Color, Pair, letter, petals }
 import ./plain { consequences, peeled }
-import ./playing { mark, press, text_of }
+import ./playing { float_to_the_end, mark, press, progress, text_of }
 import ./puzzle { Puzzle }
 import ./samples { spelled }
 import ./setter { Level, Number, puzzle_for }
@@ -15,11 +15,6 @@ with test_tabs
 
 fn open_lily(level: Level, number: Number) -> BrowserTab {
   open_tab("/?level={level.name}&lily={number}")
-}
-
-fn float_to_the_end(tab: BrowserTab) {
-  tab.click("Float the lily")
-  wait(15s)
 }
 
 // Their stacks are written out in setter.tests.
@@ -99,8 +94,8 @@ test "a lily is shown as it was set, and its answer opens it" {
   expect_to_show(tab, puzzle)
   expect tab.count(css(".square")) == truth.size * 2
   for pair in truth { press(tab, pair) }
-  expect text_of(tab, ".progress") == "{truth.size} of {truth.size} pairs"
-  float_to_the_end(tab)
+  expect progress(tab) == "{truth.size} of {truth.size}"
+  float_to_the_end(tab, within: 15s)
   expect tab.texts(css(".open-petal")).join("") == spelled(peeled(truth).flat_map(wave => wave))
   expect tab.is_visible(role(:img, "You’ve opened this one"))
 }

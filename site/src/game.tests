@@ -6,7 +6,7 @@ import test_tabs { BrowserTab, css, open_tab }
 import ./lily { Lily }
 import ./plain { consequences, layers_of, open_pairs, pairs_in, stacks_left, table_for }
 import ./playing {
-  choose_pinhole, drawn_from_the_top, press, struck_petals, text_of, unstruck_petals,
+  choose_pinhole, drawn_from_the_top, press, progress, struck_petals, text_of, unstruck_petals,
 }
 import ./puzzle { Puzzle }
 import ./samples { named, spelled }
@@ -217,7 +217,7 @@ fn Model.expect_table(self, tab: BrowserTab) {
     == unmarked.map(pair => symbol(pair, known)).join("")
 
   (total, open_count) = (shape.pairs().size, open_pairs(shape, known).size)
-  expect text_of(tab, ".progress") == "{total - open_count} of {total} pairs"
+  expect progress(tab) == "{total - open_count} of {total}"
   expect tab.is_disabled("Float the lily") == (open_count > 0)
   expect tab.is_disabled("Undo") == @past.is_empty()
     and tab.is_disabled("Redo") == @future.is_empty()

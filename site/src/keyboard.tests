@@ -3,7 +3,7 @@ import test_tabs { BrowserTab, css, open_tab }
 
 import ./help { commands }
 import ./lily { letter, petals, spots }
-import ./playing { choose_pinhole, mark, strike, struck_petals, text_of }
+import ./playing { choose_pinhole, mark, progress, strike, struck_petals, text_of }
 import ./setter { Level, puzzle_for }
 
 with test_tabs
@@ -71,7 +71,7 @@ test "the keys strike, put and take back" {
   for key in ["right", "right", "s", "enter"] { tab.press(key) }
   expect tab.is_focused("Put pink G in the top layer") and struck_petals(tab) == "EF||"
   for key in ["down", "s", "space"] { tab.press(key) }
-  expect struck_petals(tab) == "EF|F|" and text_of(tab, ".progress") == "3 of 20 pairs"
+  expect struck_petals(tab) == "EF|F|" and progress(tab) == "3 of 20"
   tab.press("enter")
   expect struck_petals(tab) == "EF||"
   tab.press("tab")

@@ -1,8 +1,9 @@
 // The first lily's pinholes and stacks are written out in setter.tests.
-import test_tabs { BrowserTab, css, open_tab, wait }
+import test_tabs { BrowserTab, css, open_tab }
 
 import ./playing {
-  choose_pinhole, mark, pencil, progress, put, strike, struck_petals, text_of, unstruck_petals,
+  choose_pinhole, float_to_the_end, mark, pencil, progress, put, strike, struck_petals, text_of,
+  unstruck_petals,
 }
 
 with test_tabs
@@ -116,8 +117,7 @@ test "a lily can be opened with no marks at all" {
   }
 
   expect progress(tab) == "20 of 20" and tab.count(css(".met")) == 10
-  tab.click("Float the lily")
-  wait(10s)
+  float_to_the_end(tab)
   expect text_of(tab, ".note b") == "B, H and K opened first." and tab.count(css(".heart")) == 1
 }
 

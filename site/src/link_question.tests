@@ -1,19 +1,16 @@
 // Opening a link when you already have a different table on its lily.
 import test_tabs { BrowserTab, css, open_tab, wait }
 
-import ./playing { choose_pinhole, mark, progress, solution, strike, struck_petals, text_of }
+import ./playing {
+  choose_pinhole, float_until_first_wave, mark, open_filled, progress, strike, struck_petals,
+  text_of,
+}
 
 with test_tabs
 
 // These fill four pairs and one.
 const link_a = "/?level=gentle&lily=1&table=00800000040000060000000000000037c56bfd"
 const link_b = "/?level=gentle&lily=1&table=0000000040000000000000000000001448e7f5"
-
-fn open_filled() -> BrowserTab {
-  tab = open_tab("/")
-  mark(tab, solution)
-  tab
-}
 
 fn asks(tab: BrowserTab) -> Bool { tab.is_visible("Use the link’s") }
 
@@ -54,8 +51,7 @@ test "two links in two more tabs disturb nothing until one is used" {
 
 test "a lily goes on to bloom while a link to it is opened and closed" {
   tab = open_filled()
-  tab.click("Float the lily")
-  wait(2s)
+  float_until_first_wave(tab)
   open_tab(link_a).close()
   wait(10s)
   expect tab.count(css(".heart")) == 1

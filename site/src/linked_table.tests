@@ -1,7 +1,7 @@
 // Opening a link that holds a table.
 import test_tabs { css, open_tab, wait }
 
-import ./playing { choose_pinhole, mark, progress, solution, strike, struck_petals }
+import ./playing { choose_pinhole, float_to_the_end, mark, progress, solution, strike }
 
 with test_tabs
 
@@ -62,8 +62,7 @@ test "using a link keeps your blooms and other lilies, and your other tab follow
   mark(tab, "CB")
   tab.click("Gentle")
   mark(tab, solution)
-  tab.click("Float the lily")
-  wait(10s)
+  float_to_the_end(tab)
   linked = open_tab(link)
   linked.click("Use the link’s")
   expect progress(tab) == "4 of 20" and tab.count(css(".open-petal")) == 0

@@ -1,7 +1,7 @@
 // The side view, refusals and links on a phone that's 360 pixels wide.
 import test_tabs { BrowserTab, css, open_blank_tab }
 
-import ./playing { choose_pinhole, mark, strike, struck_petals, text_of }
+import ./playing { choose_pinhole, mark, progress, strike, struck_petals, text_of }
 
 with test_tabs
 
@@ -95,7 +95,7 @@ test "a link's question is on the first screen, and can be answered by touch" {
   (answer, filled) = each(("Keep mine", 1), ("Use the link’s", 4))
   expect tab.bounding_box(answer).height >= 44.0
   tab.tap(answer)
-  expect text_of(tab, ".progress") == "{filled} of 20 pairs"
+  expect progress(tab) == "{filled} of 20"
   expect tab.count(css(".link-question")) == 0
 }
 

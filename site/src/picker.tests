@@ -1,7 +1,7 @@
 import random
 import test_tabs { css, open_tab, role, wait }
 
-import ./playing { mark, put, solution, text_of }
+import ./playing { float_to_the_end, mark, open_filled, progress, put, text_of }
 
 with test_tabs
 
@@ -17,7 +17,7 @@ test "each lily keeps its own table, even after the page is closed" {
   later = open_tab("/")
   expect later.texts("G over F") == ["▲"] and later.count(css(".pin")) == 13
   later.click("Gentle")
-  expect text_of(later, ".progress") == "2 of 20 pairs"
+  expect progress(later) == "2 of 20"
 }
 
 test "the address names the lily, and a bad one is ignored" {
@@ -26,25 +26,22 @@ test "the address names the lily, and a bad one is ignored" {
   expect tab.address() == "/?level=deep&lily=1" and tab.is_disabled("Previous lily")
   expect tab.texts(css(".pinhole .chips"))[0] == "B C D G H"
   other = open_tab("/?level=deep&lily=0", browser: "other")
-  expect text_of(other, ".progress") == "0 of 20 pairs"
+  expect progress(other) == "0 of 20"
 }
 
 test "a lily that blooms twice is counted once" {
-  tab = open_tab("/")
-  mark(tab, solution)
-  for button in ["Float the lily", "Fold it up", "Float the lily"] {
-    tab.click(button)
-    wait(10s)
-  }
-
+  tab = open_filled()
+  float_to_the_end(tab)
+  tab.click("Fold it up")
+  wait(10s)
+  float_to_the_end(tab)
   expect text_of(tab, "small.blooms") == "1"
   tab.click("Try another")
   expect text_of(tab, ".lily-name") == "Lily 2"
 }
 
 test "leaving a lily while it floats doesn't open the next one" {
-  tab = open_tab("/")
-  mark(tab, solution)
+  tab = open_filled()
   tab.click("Float the lily")
   tab.click("Next lily")
   wait(10s)
@@ -61,7 +58,7 @@ test "two tabs share a table, and Undo in one can't erase the other's marks" {
   (first, second) = (open_tab("/"), open_tab("/"))
   mark(first, "IJ")
   mark(second, "DC")
-  expect text_of(first, ".progress") == "2 of 20 pairs" and first.is_disabled("Undo")
+  expect progress(first) == "2 of 20" and first.is_disabled("Undo")
 }
 
 test "saved marks that make a circle, or join petals that don't overlap, are dropped" {
@@ -72,17 +69,16 @@ test "saved marks that make a circle, or join petals that don't overlap, are dro
     "journal",
     `{"entries":[{"id":{"level":"gentle","number":1},"marks":[` + marks + `]}]}`,
   )
-  expect text_of(tab, ".progress") == "3 of 20 pairs" and tab.texts("H over J") == ["▲"]
+  expect progress(tab) == "3 of 20" and tab.texts("H over J") == ["▲"]
 }
 
 test "a link wins over the lily that was played last, and keeps its table" {
   tab = open_tab("/")
   mark(tab, "IJ")
   linked = open_tab("/?level=gentle&lily=2")
-  expect text_of(linked, ".lily-name") == "Lily 2"
-    and text_of(linked, ".progress") == "0 of 18 pairs"
+  expect text_of(linked, ".lily-name") == "Lily 2" and progress(linked) == "0 of 18"
   linked.click("Previous lily")
-  expect text_of(linked, ".progress") == "1 of 20 pairs"
+  expect progress(linked) == "1 of 20"
 }
 
 test "a link to a lily that doesn't exist opens the first" {
@@ -132,11 +128,9 @@ test "each level goes back to where it was left, after any walk among the lilies
 }
 
 test "pressing the level that you're on changes nothing, and Put stays chosen until a reload" {
-  tab = open_tab("/")
-  mark(tab, solution)
+  tab = open_filled()
   put(tab, 1, "I")
-  tab.click("Float the lily")
-  wait(10s)
+  float_to_the_end(tab)
   put(tab, 1, "I")
   tab.click(css(".pinholes li:nth-child(4) .pinhole"))
   tab.click("Gentle")

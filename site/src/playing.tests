@@ -1,5 +1,5 @@
 // Steps and questions that the page tests share.
-import test_tabs { BrowserTab, css, open_tab }
+import test_tabs { BrowserTab, css, open_tab, wait }
 
 import ./lily { Pair, letter }
 import ./samples { named }
@@ -14,6 +14,23 @@ pub fn text_of(tab: BrowserTab, selector: Str) -> Text { tab.texts(css(selector)
 // Enough marks to fill the first lily's table, taken from its stacks in setter.tests.
 pub const solution = "IJ DC HI GF FE HG GD DE KA AL AJ BA BD"
 
+pub fn open_filled() -> BrowserTab {
+  tab = open_tab("/")
+  mark(tab, solution)
+  tab
+}
+
+pub fn float_until_first_wave(tab: BrowserTab) {
+  tab.click("Float the lily")
+  wait(2s)
+}
+
+// Ten seconds is enough for eight waves of petals, and fifteen for any lily.
+pub fn float_to_the_end(tab: BrowserTab, within: Duration = 10s) {
+  tab.click("Float the lily")
+  wait(within)
+}
+
 // The letters of the folded petals, from the one that's drawn in front to the one at the back.
 pub fn drawn_from_the_top(tab: BrowserTab) -> Text {
   letters = List.filled_by(tab.count(css(".folded")), at => {
@@ -23,7 +40,10 @@ pub fn drawn_from_the_top(tab: BrowserTab) -> Text {
   letters.reversed().join("")
 }
 
-pub fn progress(tab: BrowserTab) -> Text { text_of(tab, ".progress").replace(" pairs", "") }
+// Such as "4 of 20".
+pub fn progress(tab: BrowserTab) -> Text {
+  text_of(tab, ".progress").strip_suffix(" pairs") else panic("that isn't a count of pairs")
+}
 
 // Such as "GE GF", for G over E and G over F.
 pub fn pencil(tab: BrowserTab) -> Text {

@@ -2,7 +2,10 @@
 import random { Rng }
 import test_tabs { BrowserTab, css, open_tab, wait }
 
-import ./playing { mark, put, solution, strike, struck_petals, text_of, while_frozen }
+import ./playing {
+  float_to_the_end, float_until_first_wave, mark, open_filled, progress, put, solution, strike,
+  struck_petals, text_of, while_frozen,
+}
 
 with test_tabs
 
@@ -10,12 +13,12 @@ test "a tab that was frozen can't erase the marks that another has made since" {
   tab = open_tab("/")
   mark(tab, "IJ")
   while_frozen(tab, other => mark(other, "DC BA"))
-  expect text_of(tab, ".progress") == "1 of 20 pairs"
+  expect progress(tab) == "1 of 20"
   tab.click(each("K over L", "I over J", "Undo", "Clear the table"))
-  expect text_of(tab, ".progress") == "3 of 20 pairs" and tab.is_disabled("Undo")
+  expect progress(tab) == "3 of 20" and tab.is_disabled("Undo")
   mark(tab, "KL")
   tab.reload()
-  expect text_of(tab, ".progress") == "4 of 20 pairs"
+  expect progress(tab) == "4 of 20"
 }
 
 test "a tab that was frozen can't put a link's table over one that it didn't ask about" {
@@ -24,7 +27,7 @@ test "a tab that was frozen can't put a link's table over one that it didn't ask
   tab.visit("/?level=gentle&lily=1&table=0000000040000000000000000000001448e7f5")
   while_frozen(tab, other => mark(other, "BA KL"))
   tab.click("Use the link’s")
-  expect text_of(tab, ".progress") == "3 of 20 pairs" and not tab.is_visible("Use the link’s")
+  expect progress(tab) == "3 of 20" and not tab.is_visible("Use the link’s")
 }
 
 test "a tab that was frozen doesn't explain a hint that it couldn't mark" {
@@ -54,8 +57,7 @@ test "a lily can be played to the end when nothing can be saved" {
   tab.set_storage_full(true)
   mark(tab, solution)
   expect tab.is_visible("Your changes couldn't be saved on this device.")
-  tab.click("Float the lily")
-  wait(10s)
+  float_to_the_end(tab)
   expect tab.count(css(".heart")) == 1
 }
 
@@ -68,15 +70,13 @@ test "a journal that can't be read is set aside, and play goes on" {
 }
 
 test "a tab that was frozen counts its bloom, and keeps another's work" {
-  tab = open_tab("/")
-  mark(tab, solution)
+  tab = open_filled()
   while_frozen(tab, other => {
     other.click("Deep")
     mark(other, "GF")
   })
 
-  tab.click("Float the lily")
-  wait(10s)
+  float_to_the_end(tab)
   expect tab.attribute("Gentle", "aria-description") == "1 in bloom"
   expect text_of(tab, ".note b") == "B, H and K opened first."
   tab.click("Deep")
@@ -84,11 +84,9 @@ test "a tab that was frozen counts its bloom, and keeps another's work" {
 }
 
 test "a tab that was frozen counts its bloom, and folds up if its table has changed" {
-  tab = open_tab("/")
-  mark(tab, solution)
+  tab = open_filled()
   while_frozen(tab, other => mark(other, "EF"))
-  tab.click("Float the lily")
-  wait(10s)
+  float_to_the_end(tab)
   expect tab.attribute("Gentle", "aria-description") == "1 in bloom"
   expect text_of(tab, ".note p") == "Every pair is filled in. Float the lily to check them."
   expect tab.texts("E over F") == ["▲"]
@@ -101,14 +99,13 @@ test "another tab's change to this table clears Undo, even if it puts back an ea
   expect first.is_disabled("Undo")
   mark(second, "IJ")
   mark(first, "DC")
-  expect second.is_disabled("Undo") and text_of(second, ".progress") == "2 of 20 pairs"
+  expect second.is_disabled("Undo") and progress(second) == "2 of 20"
 }
 
 test "a mark in another tab takes the lily out of the water" {
   (first, second) = (open_tab("/"), open_tab("/"))
   mark(first, solution)
-  first.click("Float the lily")
-  wait(2s)
+  float_until_first_wave(first)
   expect first.count(css(".open-petal")) == 3
   mark(second, "JI")
   wait(10s)
@@ -117,10 +114,8 @@ test "a mark in another tab takes the lily out of the water" {
 }
 
 test "a lily that has bloomed is still counted after its table is cleared" {
-  tab = open_tab("/")
-  mark(tab, solution)
-  tab.click("Float the lily")
-  wait(10s)
+  tab = open_filled()
+  float_to_the_end(tab)
   for button in ["Clear the table", "Next lily"] { tab.click(button) }
   tab.reload()
   expect tab.attribute("Gentle", "aria-description") == "1 in bloom"
@@ -132,7 +127,7 @@ test "a cleared table comes back with Undo, though another tab has gone to a dif
   first.click("Clear the table")
   second.click("Next lily")
   first.press("ctrl+z")
-  expect text_of(first, ".progress") == "2 of 20 pairs"
+  expect progress(first) == "2 of 20"
 }
 
 test "a tab that was frozen can undo its first move" {
@@ -141,7 +136,7 @@ test "a tab that was frozen can undo its first move" {
   while_frozen(tab, other => other.click("Deep"))
   tab.click("Clear the table")
   tab.press("ctrl+z")
-  expect text_of(tab, ".progress") == "2 of 20 pairs"
+  expect progress(tab) == "2 of 20"
 }
 
 // Leafs through, marks and clears lilies other than the first Gentle one.
@@ -188,7 +183,7 @@ test "a table that was saved before there were strikes opens as it was" {
   entry = `{"id":{"level":"gentle","number":1},"has_bloomed":true,"marks":` + marks + "}"
   tab.store(:local, "journal", `{"entries":[` + entry + "]}")
   tab.reload()
-  expect text_of(tab, ".progress") == "3 of 20 pairs" and tab.count(css(".penciled")) == 2
+  expect progress(tab) == "3 of 20" and tab.count(css(".penciled")) == 2
   expect tab.attribute("Gentle", "aria-description") == "1 in bloom"
 }
 
@@ -205,7 +200,7 @@ test "a saved strike is penciled from, and can be cleared and brought back" {
   for button in ["Next lily", "Previous lily"] { tab.click(button) }
   expect tab.texts("J over I") == ["▲"]
   tab.click("Clear the table")
-  expect text_of(tab, ".progress") == "0 of 20 pairs"
+  expect progress(tab) == "0 of 20"
   tab.click("Undo")
   tab.reload()
   expect tab.texts("J over I") == ["▲"]
@@ -217,7 +212,7 @@ test "a saved strike that no side view could show is left out" {
   // There's no pinhole where A and L meet, and pinhole 1 has two layers, with I and J.
   (row, layer, petal) = each((0, 0, 0), (3, 2, 8), (3, 0, 0))
   store_strike(tab, row, 0, layer, petal)
-  expect text_of(tab, ".progress") == "0 of 20 pairs" and tab.is_disabled("Clear the table")
+  expect progress(tab) == "0 of 20" and tab.is_disabled("Clear the table")
   tab.click("Hint")
   expect text_of(tab, ".note p").starts_with("Pinhole 1 settles I and J,")
 }
@@ -226,7 +221,7 @@ test "another tab's strike shows here and clears Undo, though it settles no pair
   (first, second) = (open_tab("/?level=deep&lily=7"), open_tab("/?level=deep&lily=7"))
   strike(first, 1, "A")
   strike(second, 2, "B")
-  expect struck_petals(first) == "A|B|" and text_of(first, ".progress") == "0 of 33 pairs"
+  expect struck_petals(first) == "A|B|" and progress(first) == "0 of 33"
   expect first.is_disabled("Undo") and second.is_enabled("Undo")
 }
 
@@ -235,15 +230,14 @@ test "a tab that was frozen can't erase the strike that another has made since" 
   mark(tab, "DC")
   while_frozen(tab, other => strike(other, 1, "J"))
   tab.click(each("K over L", "Strike pink I from the top layer", "Undo", "Clear the table"))
-  expect struck_petals(tab) == "J|" and text_of(tab, ".progress") == "2 of 20 pairs"
+  expect struck_petals(tab) == "J|" and progress(tab) == "2 of 20"
   expect tab.is_disabled("Undo")
 }
 
 test "a strike or a put takes the lily out of the water, whichever tab it's made in" {
   (first, second) = (open_tab("/"), open_tab("/"))
   mark(first, solution)
-  first.click("Float the lily")
-  wait(2s)
+  float_until_first_wave(first)
   expect first.count(css(".open-petal")) == 3
   match each(0..3) {
     0 => put(first, 1, "I")

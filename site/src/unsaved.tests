@@ -1,7 +1,7 @@
 // If your latest move isn't saved, the page says so.
 import test_tabs { BrowserTab, open_tab, wait }
 
-import ./playing { mark, progress, put, solution, strike, text_of, while_frozen }
+import ./playing { mark, open_filled, progress, put, strike, text_of, while_frozen }
 
 with test_tabs
 
@@ -99,8 +99,7 @@ test "a tab that another has saved ahead of keeps its moves, and says that they 
 }
 
 test "with storage full, a link's question brings no warning until its table is used" {
-  tab = open_tab("/")
-  mark(tab, solution)
+  tab = open_filled()
   tab.set_storage_full(true)
   tab.visit("/?level=gentle&lily=1&table=00800000040000060000000000000037c56bfd")
   expect tab.is_visible("Use the link’s")

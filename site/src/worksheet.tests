@@ -1,12 +1,12 @@
 import test_tabs { css, open_tab }
 
-import ./playing { mark, solution, text_of }
+import ./playing { mark, progress, solution, text_of }
 
 with test_tabs
 
 test "only petals that overlap have a square" {
   tab = open_tab("/")
-  expect tab.count(css(".square")) == 40 and text_of(tab, ".progress") == "0 of 20 pairs"
+  expect tab.count(css(".square")) == 40 and progress(tab) == "0 of 20"
   expect tab.is_visible("A over K") and not tab.is_visible("A over C")
   tab.hover("A over K")
   expect text_of(tab, ".label.lit") == "A|K" and tab.count(css(".shared")) == 2
@@ -17,7 +17,7 @@ test "a mark shows both ways, and can be turned over or erased" {
   mark(tab, "IJ")
   expect tab.texts("I over J") == ["▲"] and tab.texts("J over I") == ["▼"]
   mark(tab, "JI")
-  expect tab.texts("I over J") == ["▼"] and text_of(tab, ".progress") == "1 of 20 pairs"
+  expect tab.texts("I over J") == ["▼"] and progress(tab) == "1 of 20"
   mark(tab, "JI")
   expect tab.count(css(".square.blank")) == 40
 }
@@ -29,7 +29,7 @@ test "what follows is penciled in, and its opposite is refused as a circle" {
   mark(tab, "JH")
   expect text_of(tab, ".note p")
     == "That would make a circle: J over H over I over J. Erase one of those marks first."
-  expect tab.texts("H over J") == ["▲"] and text_of(tab, ".progress") == "3 of 20 pairs"
+  expect tab.texts("H over J") == ["▲"] and progress(tab) == "3 of 20"
   mark(tab, "HI JH")
   expect tab.texts("I over H") == ["▲"] and tab.count(css(".trouble")) == 0
 }
@@ -40,9 +40,9 @@ test "marks and clearing can be undone and redone" {
   mark(tab, "IJ DC")
   tab.click("Clear the table")
   tab.click("Undo")
-  expect text_of(tab, ".progress") == "2 of 20 pairs"
+  expect progress(tab) == "2 of 20"
   tab.click("Undo")
-  expect text_of(tab, ".progress") == "1 of 20 pairs"
+  expect progress(tab) == "1 of 20"
   tab.click("Redo")
   expect tab.texts("D over C") == ["▲"]
 }
