@@ -1,14 +1,10 @@
 // An address opens the lily that it names, or says that it names none.
 import test_tabs { BrowserTab, css, open_tab, wait }
 
+import ./linking { code_a, no_lily }
 import ./playing { mark, progress }
 
 with test_tabs
-
-const no_lily = "That link names no lily."
-
-// This fills four pairs of Gentle 1.
-const code = "00800000040000060000000000000037c56bfd"
 
 fn open_at_tricky() -> BrowserTab {
   tab = open_tab("/")
@@ -33,7 +29,7 @@ test "a damaged link opens what the bare address would, and says so until a relo
 }
 
 test "a link that names no lily gives no table, and says so until that's dismissed" {
-  tab = open_tab("/?level=gentle&lily=1.&table={code}")
+  tab = open_tab("/?level=gentle&lily=1.&table={code_a}")
   expect tab.address() == "/?level=gentle&lily=1" and progress(tab) == "0 of 20"
   mark(tab, "IJ")
   wait(1m)
@@ -46,12 +42,12 @@ test "whatever an address gives, the page opens the lily that it names or says t
   set_time_limit(120s)
   level = each("", "&level=gentle", "&level=deep", "&level=Deep", "&level")
   number = each("", "&lily=1", "&lily=7.", "&lily=0")
-  table_part = each("", "&table={code}", "&table=")
+  table_part = each("", "&table={code_a}", "&table=")
   tab = open_tab("/?from=chat{level}{number}{table_part}")
 
   is_named = level is "&level=gentle" | "&level=deep" and number == "&lily=1"
   is_deep = is_named and level == "&level=deep"
-  has_its_table = is_named and not is_deep and table_part == "&table={code}"
+  has_its_table = is_named and not is_deep and table_part == "&table={code_a}"
   expect tab.address() == if is_deep { "/?level=deep&lily=1" } else { "/?level=gentle&lily=1" }
   expect progress(tab).cut(' ').0 == if has_its_table { "4" } else { "0" }
   expect (tab.stored(:local, "journal") is not none) == has_its_table

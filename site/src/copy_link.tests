@@ -1,27 +1,13 @@
 // Each link is copied in one browser, and opened in another that has never been to the page.
 import test_tabs { BrowserTab, css, open_tab, wait }
 
+import ./linking { copied_link, open_elsewhere, origin }
 import ./playing {
   choose_pinhole, float_to_the_end, float_until_first_wave, mark, open_filled, pencil, progress,
   put, strike, struck_petals, text_of, unstruck_petals,
 }
 
 with test_tabs
-
-const origin = "https://page.test"
-const safe_in_a_chat = ascii_set_where(c => c is 'a'..='z' | '0'..='9' | '/' | '?' | '=' | '&')
-
-fn open_elsewhere(link: Str) -> BrowserTab {
-  address = link.strip_prefix(origin) else panic("that isn't a whole link to this site")
-  expect link.size <= 1000 and address.bytes.all(byte => safe_in_a_chat.has(byte))
-  open_tab(address, browser: "friend")
-}
-
-fn copied_link(tab: BrowserTab) -> Text {
-  tab.click("Copy link")
-  expect tab.is_visible("Link copied.") and tab.count(css("dialog")) == 0
-  tab.copied() else panic("nothing was copied")
-}
 
 fn start_gentle_lily() -> BrowserTab {
   tab = open_tab("/")

@@ -4,6 +4,7 @@ import random { Rng }
 import test_tabs { BrowserTab, css, open_tab }
 
 import ./lily { Lily }
+import ./linking { copied_link, open_elsewhere }
 import ./plain { consequences, layers_of, open_pairs, pairs_in, stacks_left, table_for }
 import ./playing {
   choose_pinhole, drawn_from_the_top, press, progress, struck_petals, text_of, unstruck_petals,
@@ -256,8 +257,7 @@ fn Model.expect_pinholes(self, tab: BrowserTab) {
 
 // Opens the link in a new browser, which should show the same work with nothing to undo.
 fn Model.expect_to_travel(self, tab: BrowserTab, browser: Str) {
-  tab.click("Copy link")
-  friend = open_tab("/?{(tab.copied() else "").cut('?').1 else ""}", browser: browser)
+  friend = open_elsewhere(copied_link(tab), browser: browser)
   choose_pinhole(friend, @chosen + 1)
   sent = Model { ..self, past: [], future: [] }
   sent.expect_table(friend)

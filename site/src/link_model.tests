@@ -2,6 +2,8 @@
 import random { Rng }
 import test_tabs { BrowserTab, css, open_tab }
 
+import ./linking { address_in, asks, copied_link }
+
 with test_tabs
 
 // On the first lily, none of these refuses another or pencils it in. The strike fills no pair.
@@ -43,8 +45,7 @@ fn shown(tab: BrowserTab) -> Table {
 fn link_to(table: Table, name: Str) -> Text {
   friend = open_tab("/", browser: name)
   for target in table { press(friend, target) }
-  friend.click("Copy link")
-  link = "/?{(friend.copied() else "").cut('?').1 else ""}"
+  link = address_in(copied_link(friend))
   friend.close()
   link
 }
@@ -129,7 +130,7 @@ test "no link changes a table that you've written on until you choose that" {
     _ = tried.add(model.step_at_random(links, edit rng))
     for visit in model.visits {
       if not visit.is_at_another_lily { expect shown(visit.tab) == model.saved }
-      expect visit.tab.is_visible("Use the link’s") == (visit.offered is not none)
+      expect asks(visit.tab) == (visit.offered is not none)
       expect visit.tab.is_disabled("Undo") == visit.past.is_empty()
     }
   }

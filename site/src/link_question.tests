@@ -1,18 +1,13 @@
 // Opening a link when you already have a different table on its lily.
-import test_tabs { BrowserTab, css, open_tab, wait }
+import test_tabs { css, open_tab, wait }
 
+import ./linking { asks, copied_link, link_a, link_b, origin, plain_link }
 import ./playing {
   choose_pinhole, float_until_first_wave, mark, open_filled, progress, strike, struck_petals,
   text_of,
 }
 
 with test_tabs
-
-// These fill four pairs and one.
-const link_a = "/?level=gentle&lily=1&table=00800000040000060000000000000037c56bfd"
-const link_b = "/?level=gentle&lily=1&table=0000000040000000000000000000001448e7f5"
-
-fn asks(tab: BrowserTab) -> Bool { tab.is_visible("Use the link’s") }
 
 test "a link asks before it replaces your table, and using it is one move" {
   tab = open_filled()
@@ -115,8 +110,6 @@ test "Copy link copies your own table while the question is open, and leaves it 
   mark(tab, "DC")
   tab.visit(link_a)
   expect asks(tab)
-  tab.click("Copy link")
+  expect copied_link(tab) == "{origin}{plain_link}&table=008000000000000000000000000000417311f8"
   expect asks(tab) and progress(tab) == "1 of 20"
-  expect tab.copied()
-    == "https://page.test/?level=gentle&lily=1&table=008000000000000000000000000000417311f8"
 }

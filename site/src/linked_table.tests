@@ -1,21 +1,15 @@
 // Opening a link that holds a table.
 import test_tabs { css, open_tab, wait }
 
-import ./playing { choose_pinhole, float_to_the_end, mark, progress, solution, strike }
+import ./linking { code_a, link_a, no_lily, plain_link, unreadable }
+import ./playing {
+  choose_pinhole, float_to_the_end, mark, progress, solution, strike, unsaved_warning,
+}
 
 with test_tabs
 
-const plain_link = "/?level=gentle&lily=1"
-
-// I over J and D over C, with G put in the top layer of pinhole 4.
-const code = "00800000040000060000000000000037c56bfd"
-const link = "{plain_link}&table={code}"
-
-const unreadable = "The table in that link couldn’t be read."
-const no_lily = "That link names no lily."
-
 test "a link's table is saved like any other, and reloading keeps the moves made since" {
-  tab = open_tab(link)
+  tab = open_tab(link_a)
   expect progress(tab) == "4 of 20" and tab.address() == plain_link
   expect tab.is_disabled("Undo") and tab.count(css(".toast")) == 0
   expect progress(open_tab("/")) == "4 of 20"
@@ -25,7 +19,7 @@ test "a link's table is saved like any other, and reloading keeps the moves made
 }
 
 test "a table that can't be read is reported, and the lily opens as its plain link would" {
-  damaged = "{plain_link}&table={each("!!!", "", code[..30], "{code}.", "%ff")}"
+  damaged = "{plain_link}&table={each("!!!", "", code_a[..30], "{code_a}.", "%ff")}"
   tab = open_tab(damaged)
   expect progress(tab) == "0 of 20" and tab.address() == plain_link
   wait(1m)
@@ -42,7 +36,7 @@ test "a link's table never goes on another lily" {
   mark(tab, "AB")
   (query, message) =
     each(("level=gentle&lily=2", unreadable), ("level=gentle&lily=0", no_lily), ("lily=1", no_lily))
-  tab.visit("/?{query}&table={code}")
+  tab.visit("/?{query}&table={code_a}")
   expect progress(tab) == "1 of 18" and tab.is_visible(message)
   expect tab.count(css(".toast, .link-question")) == 1
 }
@@ -52,7 +46,7 @@ test "a link to the table that you already have isn't a move, whatever order you
   choose_pinhole(tab, 4)
   strike(tab, 1, "FE")
   mark(tab, "IJ DC")
-  tab.visit(link)
+  tab.visit(link_a)
   expect progress(tab) == "4 of 20" and tab.is_disabled("Undo")
   expect tab.count(css(".toast, .link-question")) == 0
 }
@@ -63,7 +57,7 @@ test "using a link keeps your blooms and other lilies, and your other tab follow
   tab.click("Gentle")
   mark(tab, solution)
   float_to_the_end(tab)
-  linked = open_tab(link)
+  linked = open_tab(link_a)
   linked.click("Use the link’s")
   expect progress(tab) == "4 of 20" and tab.count(css(".open-petal")) == 0
   expect linked.attribute("Gentle", "aria-description") == "1 in bloom"
@@ -76,13 +70,13 @@ test "using a link keeps your blooms and other lilies, and your other tab follow
 test "a link opens when nothing can be saved" {
   tab = open_tab("/")
   tab.set_storage_full(true)
-  tab.visit(link)
+  tab.visit(link_a)
   expect progress(tab) == "4 of 20"
-  expect tab.is_visible("Your changes couldn't be saved on this device.")
+  expect tab.is_visible(unsaved_warning)
 }
 
 test "a link's parts can come in any order, and its table is saved in the form that's pinned here" {
-  tab = open_tab("/?table={code}&lily=1&level=gentle")
+  tab = open_tab("/?table={code_a}&lily=1&level=gentle")
   expect progress(tab) == "4 of 20" and tab.address() == plain_link
   expect tab.count(css(".toast, .link-question, .unsaved")) == 0
   tab.click("Deep")

@@ -1,37 +1,11 @@
 // The side view, refusals and links on a phone that's 360 pixels wide.
-import test_tabs { BrowserTab, css, open_blank_tab }
+import test_tabs { css }
 
+import ./linking { link_a, plain_link }
 import ./playing { choose_pinhole, mark, progress, strike, struck_petals, text_of }
+import ./screens { is_on_screen, open_phone, tap_at }
 
 with test_tabs
-
-const screen_height = 640
-
-// Opens a stack of five.
-fn open_phone() -> BrowserTab {
-  tab = open_blank_tab()
-  tab.add_touch_screen()
-  tab.resize(360, screen_height)
-  tab.visit("/?level=deep&lily=7")
-  choose_pinhole(tab, 4)
-  tab
-}
-
-// Scrolls until the target is this far above the foot of the screen, and taps it there.
-fn tap_at(tab: BrowserTab, selector: Str, gap: Int) {
-  box = tab.bounding_box(css(selector))
-  distance = box.y + box.height - F64(screen_height - gap)
-  tab.scroll_by(css("html"), 0, distance)
-  before = tab.bounding_box(css(selector))
-  expect (before.y + before.height - F64(screen_height - gap)).abs() < 1.5
-  tab.tap(css(selector))
-  expect tab.bounding_box(css(selector)) == before
-}
-
-fn is_on_screen(tab: BrowserTab, selector: Str) -> Bool {
-  box = tab.bounding_box(css(selector))
-  box.y >= 0.0 and box.y + box.height <= F64(screen_height) + 0.5
-}
 
 test "each petal of a stack of five is a finger's size, and can be struck and put by touch" {
   tab = open_phone()
@@ -88,9 +62,9 @@ test "Copy link fits, and works by touch" {
 
 test "a link's question is on the first screen, and can be answered by touch" {
   tab = open_phone()
-  tab.visit("/?level=gentle&lily=1")
+  tab.visit(plain_link)
   mark(tab, "BA")
-  tab.visit("/?level=gentle&lily=1&table=00800000040000060000000000000037c56bfd")
+  tab.visit(link_a)
   expect is_on_screen(tab, ".link-question") and not tab.overflows_horizontally(css("html"))
   (answer, filled) = each(("Keep mine", 1), ("Use the link’s", 4))
   expect tab.bounding_box(answer).height >= 44.0

@@ -87,6 +87,8 @@ pub fn struck_petals(tab: BrowserTab) -> Text { in_each_layer(tab, ".struck") }
 
 pub fn unstruck_petals(tab: BrowserTab) -> Text { in_each_layer(tab, ".candidate:not(.struck)") }
 
+pub const unsaved_warning = "Your changes couldn't be saved on this device."
+
 // A tab that's frozen in the background doesn't hear what another one saves.
 pub fn while_frozen(tab: BrowserTab, play: fn(BrowserTab)) {
   other = open_tab("/", browser: "elsewhere")

@@ -1,33 +1,16 @@
 // No message hides a refusal.
-import test_tabs { BrowserTab, css, open_blank_tab, open_tab, wait }
+import test_tabs { BrowserTab, css, open_tab, wait }
 
 import ./playing { mark, progress, strike, text_of }
+import ./screens { Screen, is_on_screen, open_on, phone, scroll_to }
 
 with test_tabs
-
-data Screen { width: Int, height: Int }
-
-fn open_unable_to_save(screen: Screen, address: Str) -> BrowserTab {
-  tab = open_blank_tab()
-  tab.add_touch_screen()
-  tab.resize(screen.width, screen.height)
-  tab.visit(address)
-  tab.set_storage_full(true)
-  tab
-}
-
-// Scrolls, as far as the page can, until the target's lower edge is this far down the screen.
-fn scroll_to(tab: BrowserTab, selector: Str, y: Int) {
-  box = tab.bounding_box(css(selector))
-  tab.scroll_by(css("html"), 0, box.y + box.height - F64(y))
-}
 
 fn expect_readable(tab: BrowserTab, screen: Screen, words: Str) {
   refusal = css(".refusal")
   box = tab.bounding_box(refusal)
   expect text_of(tab, ".refusal").starts_with(words)
-  expect box.y >= 0.0 and box.y + box.height <= F64(screen.height) + 0.5
-  expect box.x >= 0.0 and box.x + box.width <= F64(screen.width)
+  expect is_on_screen(tab, ".refusal", screen: screen)
   expect not tab.bounding_boxes(css("[role=alert], .toast, [role=tooltip]"))
     .any(it => it.overlaps(box))
 
@@ -36,8 +19,9 @@ fn expect_readable(tab: BrowserTab, screen: Screen, words: Str) {
 }
 
 test "the warning about saving doesn't hide a refusal at the foot of a phone" {
-  screen = each(Screen { width: 360, height: 640 }, Screen { width: 390, height: 844 })
-  tab = open_unable_to_save(screen, "/")
+  screen = each(phone, Screen { width: 390, height: 844 })
+  tab = open_on(screen, "/")
+  tab.set_storage_full(true)
   mark(tab, "BA LB")
   scroll_to(tab, "#square-11-0", screen.height - 10)
   tab.tap("A over L")
@@ -48,8 +32,8 @@ test "the warning about saving doesn't hide a refusal at the foot of a phone" {
   expect_readable(tab, screen, "That would leave no way to stack pinhole 1.")
 }
 
-const screens: List<Screen> = [
-  Screen { width: 360, height: 640 },
+const phone_to_desktop: List<Screen> = [
+  phone,
   Screen { width: 640, height: 320 },
   Screen { width: 820, height: 500 },
   Screen { width: 1056, height: 500 },
@@ -58,8 +42,9 @@ const screens: List<Screen> = [
 
 test "a refusal can be read from wherever it was made, with every message showing" {
   set_time_limit(3m)
-  screen = each(screens)
-  tab = open_unable_to_save(screen, "/?level=gentle&lily=1&table=damaged")
+  screen = each(phone_to_desktop)
+  tab = open_on(screen, "/?level=gentle&lily=1&table=damaged")
+  tab.set_storage_full(true)
   tab.press_in("Strike pink I from the top layer", "enter")
   for square in ["J over K", "K over A", "A over B", "B over L"] { tab.press_in(square, "enter") }
 

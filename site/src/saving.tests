@@ -2,9 +2,10 @@
 import random { Rng }
 import test_tabs { BrowserTab, css, open_tab, wait }
 
+import ./linking { asks, link_b }
 import ./playing {
   float_to_the_end, float_until_first_wave, mark, open_filled, progress, put, solution, strike,
-  struck_petals, text_of, while_frozen,
+  struck_petals, text_of, unsaved_warning, while_frozen,
 }
 
 with test_tabs
@@ -24,10 +25,10 @@ test "a tab that was frozen can't erase the marks that another has made since" {
 test "a tab that was frozen can't put a link's table over one that it didn't ask about" {
   tab = open_tab("/")
   mark(tab, "DC")
-  tab.visit("/?level=gentle&lily=1&table=0000000040000000000000000000001448e7f5")
+  tab.visit(link_b)
   while_frozen(tab, other => mark(other, "BA KL"))
   tab.click("Use the link’s")
-  expect progress(tab) == "3 of 20" and not tab.is_visible("Use the link’s")
+  expect progress(tab) == "3 of 20" and not asks(tab)
 }
 
 test "a tab that was frozen doesn't explain a hint that it couldn't mark" {
@@ -56,7 +57,7 @@ test "a lily can be played to the end when nothing can be saved" {
   mark(tab, "JI")
   tab.set_storage_full(true)
   mark(tab, solution)
-  expect tab.is_visible("Your changes couldn't be saved on this device.")
+  expect tab.is_visible(unsaved_warning)
   float_to_the_end(tab)
   expect tab.count(css(".heart")) == 1
 }

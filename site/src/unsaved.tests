@@ -1,11 +1,13 @@
 // If your latest move isn't saved, the page says so.
 import test_tabs { BrowserTab, open_tab, wait }
 
-import ./playing { mark, open_filled, progress, put, strike, text_of, while_frozen }
+import ./linking { asks, link_a }
+import ./playing {
+  mark, open_filled, progress, put, strike, text_of, unsaved_warning, while_frozen,
+}
 
 with test_tabs
 
-const unsaved = "Your changes couldn't be saved on this device."
 const dropped = "Move not saved: another tab had changed this table."
 
 fn dismiss_all(tab: BrowserTab) {
@@ -16,14 +18,14 @@ test "the page says that moves aren't saved, whatever's dismissed, until a save 
   tab = open_tab("/")
   tab.set_storage_full(true)
   mark(tab, "IJ")
-  expect tab.is_visible(unsaved)
+  expect tab.is_visible(unsaved_warning)
   dismiss_all(tab)
   mark(tab, "DC HI GF")
   wait(1m)
-  expect progress(tab) == "5 of 20" and tab.is_visible(unsaved)
+  expect progress(tab) == "5 of 20" and tab.is_visible(unsaved_warning)
   tab.set_storage_full(false)
   mark(tab, "FE")
-  expect not tab.is_visible(unsaved)
+  expect not tab.is_visible(unsaved_warning)
   tab.reload()
   expect progress(tab) == "7 of 20"
 }
@@ -60,7 +62,8 @@ test "every kind of move says so if storage refuses it, and stops saying so if i
   before = tab.stored(:local, "journal")
   make(tab, each(Move.all))
   wait(1m)
-  expect (tab.stored(:local, "journal") == before) == is_full and tab.is_visible(unsaved) == is_full
+  expect (tab.stored(:local, "journal") == before) == is_full
+    and tab.is_visible(unsaved_warning) == is_full
 }
 
 test "every kind of move says so if it's dropped for another tab's, until a save works" {
@@ -74,7 +77,7 @@ test "every kind of move says so if it's dropped for another tab's, until a save
   wait(1m)
   expect tab.stored(:local, "journal") == before and tab.is_visible(dropped)
   mark(tab, "AJ")
-  expect not tab.is_visible(dropped) and not tab.is_visible(unsaved)
+  expect not tab.is_visible(dropped) and not tab.is_visible(unsaved_warning)
 }
 
 test "word of a dropped move doesn't follow you to another lily" {
@@ -92,22 +95,21 @@ test "a tab that another has saved ahead of keeps its moves, and says that they 
   mark(tab, "BA")
   dismiss_all(tab)
   tab.set_storage_full(false)
-  other = open_tab("/?level=gentle&lily=1&table=00800000040000060000000000000037c56bfd")
+  other = open_tab(link_a)
   mark(tab, "KL")
-  expect progress(tab) == "2 of 20" and tab.is_visible(unsaved)
-  expect progress(other) == "4 of 20" and not other.is_visible(unsaved)
+  expect progress(tab) == "2 of 20" and tab.is_visible(unsaved_warning)
+  expect progress(other) == "4 of 20" and not other.is_visible(unsaved_warning)
 }
 
 test "with storage full, a link's question brings no warning until its table is used" {
   tab = open_filled()
   tab.set_storage_full(true)
-  tab.visit("/?level=gentle&lily=1&table=00800000040000060000000000000037c56bfd")
-  expect tab.is_visible("Use the link’s")
-  expect progress(tab) == "20 of 20" and not tab.is_visible(unsaved)
+  tab.visit(link_a)
+  expect asks(tab) and progress(tab) == "20 of 20" and not tab.is_visible(unsaved_warning)
   tab.click("Use the link’s")
-  expect progress(tab) == "4 of 20" and tab.is_visible(unsaved)
+  expect progress(tab) == "4 of 20" and tab.is_visible(unsaved_warning)
   tab.reload()
-  expect progress(tab) == "20 of 20" and not tab.is_visible(unsaved)
+  expect progress(tab) == "20 of 20" and not tab.is_visible(unsaved_warning)
 }
 
 test "unsaved moves last from lily to lily, and going to another saves them once there's room" {
@@ -115,12 +117,12 @@ test "unsaved moves last from lily to lily, and going to another saves them once
   tab.set_storage_full(true)
   mark(tab, "IJ DC")
   tab.click("Next lily")
-  expect progress(tab) == "0 of 18" and tab.is_visible(unsaved)
+  expect progress(tab) == "0 of 18" and tab.is_visible(unsaved_warning)
   tab.click("Previous lily")
-  expect progress(tab) == "2 of 20" and tab.is_visible(unsaved)
+  expect progress(tab) == "2 of 20" and tab.is_visible(unsaved_warning)
   tab.set_storage_full(false)
   tab.click("Next lily")
-  expect not tab.is_visible(unsaved)
+  expect not tab.is_visible(unsaved_warning)
   tab.reload()
   expect text_of(tab, ".lily-name") == "Lily 2"
   tab.click("Previous lily")
