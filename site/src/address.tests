@@ -1,10 +1,39 @@
 // An address opens the lily that it names, or says that it names none.
 import test_tabs { BrowserTab, css, open_tab, wait }
 
-import ./linking { code_a, no_lily }
-import ./playing { mark, progress }
+import ./linking { code_a, no_lily, plain_link }
+import ./playing { mark, progress, text_of }
 
 with test_tabs
+
+test "the address names the lily that's open" {
+  tab = open_tab("/?level=deep&lily=2")
+  tab.click("Previous lily")
+  expect tab.address() == "/?level=deep&lily=1" and tab.is_disabled("Previous lily")
+  expect tab.texts(css(".pinhole .chips"))[0] == "B C D G H"
+}
+
+test "a link wins over the lily that was played last, and keeps its table" {
+  tab = open_tab("/")
+  mark(tab, "IJ")
+  linked = open_tab("/?level=gentle&lily=2")
+  expect text_of(linked, ".lily-name") == "Lily 2" and progress(linked) == "0 of 18"
+  linked.click("Previous lily")
+  expect progress(linked) == "1 of 20"
+}
+
+test "on a first visit, a link to a lily that doesn't exist opens Gentle 1 and says so" {
+  query = each(
+    "level=deep&lily=0",
+    "level=deep&lily=10000",
+    "level=deep&lily=-1",
+    "level=deep&lily=x",
+    "level=hard&lily=2",
+    "lily=2",
+  )
+  tab = open_tab("/?{query}")
+  expect tab.address() == plain_link and progress(tab) == "0 of 20" and tab.is_visible(no_lily)
+}
 
 fn open_at_tricky() -> BrowserTab {
   tab = open_tab("/")

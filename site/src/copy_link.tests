@@ -2,10 +2,7 @@
 import test_tabs { BrowserTab, css, open_tab, wait }
 
 import ./linking { copied_link, open_elsewhere, origin }
-import ./playing {
-  choose_pinhole, float_to_the_end, float_until_first_wave, mark, open_filled, pencil, progress,
-  put, strike, struck_petals, text_of, unstruck_petals,
-}
+import ./playing { choose_pinhole, float_to_the_end, float_until_first_wave, mark, open_filled, pencil, progress, put, strike, struck_petals, text_of, unstruck_petals }
 
 with test_tabs
 

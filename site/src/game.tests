@@ -6,9 +6,7 @@ import test_tabs { BrowserTab, css, open_tab }
 import ./lily { Lily }
 import ./linking { copied_link, open_elsewhere }
 import ./plain { consequences, layers_of, open_pairs, pairs_in, stacks_left, table_for }
-import ./playing {
-  choose_pinhole, drawn_from_the_top, press, progress, struck_petals, text_of, unstruck_petals,
-}
+import ./playing { choose_pinhole, drawn_from_the_top, press, progress, struck_petals, text_of, unstruck_petals }
 import ./puzzle { Puzzle }
 import ./samples { named, spelled }
 import ./wording { layer_name }

@@ -1,10 +1,7 @@
 // The first lily's pinholes and stacks are written out in setter.tests.
 import test_tabs { BrowserTab, css, open_tab }
 
-import ./playing {
-  choose_pinhole, float_to_the_end, mark, pencil, progress, put, strike, struck_petals, text_of,
-  unstruck_petals,
-}
+import ./playing { choose_pinhole, float_to_the_end, mark, pencil, progress, put, strike, struck_petals, text_of, unstruck_petals }
 
 with test_tabs
 

@@ -73,13 +73,6 @@ test "a link's question is on the first screen, and can be answered by touch" {
   expect tab.count(css(".link-question")) == 0
 }
 
-test "word that a move isn't saved is on the screen, and moves nothing from under a finger" {
-  tab = open_phone()
-  tab.set_storage_full(true)
-  tap_at(tab, each("#square-0-1", "#layer-0-10"), 300)
-  expect is_on_screen(tab, ".unsaved")
-}
-
 test "the table stays where it is when a refused strike makes way for a toast" {
   tab = open_phone()
   strike(tab, 1, "BCDE")

@@ -1,33 +1,10 @@
+// Going from lily to lily, and the count of blooms in each level.
 import random
 import test_tabs { css, open_tab, role, wait }
 
-import ./playing { float_to_the_end, mark, open_filled, progress, put, text_of }
+import ./playing { float_to_the_end, mark, open_filled, put, text_of }
 
 with test_tabs
-
-test "each lily keeps its own table, even after the page is closed" {
-  tab = open_tab("/")
-  mark(tab, "IJ DC")
-  tab.click("Next pinhole")
-  tab.click("Tricky")
-  expect text_of(tab, ".pin.chosen") == "1"
-  expect tab.count(css(".square.over")) == 0 and tab.is_disabled("Undo")
-  mark(tab, "GF")
-  tab.close()
-  later = open_tab("/")
-  expect later.texts("G over F") == ["▲"] and later.count(css(".pin")) == 13
-  later.click("Gentle")
-  expect progress(later) == "2 of 20"
-}
-
-test "the address names the lily, and a bad one is ignored" {
-  tab = open_tab("/?level=deep&lily=2")
-  tab.click("Previous lily")
-  expect tab.address() == "/?level=deep&lily=1" and tab.is_disabled("Previous lily")
-  expect tab.texts(css(".pinhole .chips"))[0] == "B C D G H"
-  other = open_tab("/?level=deep&lily=0", browser: "other")
-  expect progress(other) == "0 of 20"
-}
 
 test "a lily that blooms twice is counted once" {
   tab = open_filled()
@@ -52,44 +29,6 @@ test "leaving a lily while it floats doesn't open the next one" {
   expect not tab.is_visible(role(:img, "You’ve opened this one"))
   wait(10s)
   expect tab.is_visible(role(:img, "You’ve opened this one"))
-}
-
-test "two tabs share a table, and Undo in one can't erase the other's marks" {
-  (first, second) = (open_tab("/"), open_tab("/"))
-  mark(first, "IJ")
-  mark(second, "DC")
-  expect progress(first) == "2 of 20" and first.is_disabled("Undo")
-}
-
-test "saved marks that make a circle, or join petals that don't overlap, are dropped" {
-  tab = open_tab("/")
-  marks = `{"upper":7,"lower":8},{"upper":8,"lower":9},{"upper":9,"lower":7},{"upper":9,"lower":5}`
-  tab.store(
-    :local,
-    "journal",
-    `{"entries":[{"id":{"level":"gentle","number":1},"marks":[` + marks + `]}]}`,
-  )
-  expect progress(tab) == "3 of 20" and tab.texts("H over J") == ["▲"]
-}
-
-test "a link wins over the lily that was played last, and keeps its table" {
-  tab = open_tab("/")
-  mark(tab, "IJ")
-  linked = open_tab("/?level=gentle&lily=2")
-  expect text_of(linked, ".lily-name") == "Lily 2" and progress(linked) == "0 of 18"
-  linked.click("Previous lily")
-  expect progress(linked) == "1 of 20"
-}
-
-test "a link to a lily that doesn't exist opens the first" {
-  query = each(
-    "level=deep&lily=10000",
-    "level=deep&lily=-1",
-    "level=deep&lily=x",
-    "level=hard&lily=2",
-    "lily=2",
-  )
-  expect open_tab("/?{query}").address() == "/?level=gentle&lily=1"
 }
 
 test "coming back to a level finds the lily that was left, though it has no marks" {

@@ -1,10 +1,13 @@
-// If your latest move isn't saved, the page says so.
-import test_tabs { BrowserTab, open_tab, wait }
+// When storage is full or a move is dropped, you can play on, and the page says that it isn't
+// saved.
+import test_tabs { BrowserTab, css, open_tab, wait }
 
 import ./linking { asks, link_a }
 import ./playing {
-  mark, open_filled, progress, put, strike, text_of, unsaved_warning, while_frozen,
+  float_to_the_end, mark, open_filled, progress, put, solution, strike, text_of, unsaved_warning,
+  while_frozen,
 }
+import ./screens { is_on_screen, open_phone, tap_at }
 
 with test_tabs
 
@@ -127,4 +130,29 @@ test "unsaved moves last from lily to lily, and going to another saves them once
   expect text_of(tab, ".lily-name") == "Lily 2"
   tab.click("Previous lily")
   expect progress(tab) == "2 of 20"
+}
+
+test "a lily can be played to the end when nothing can be saved" {
+  tab = open_tab("/")
+  mark(tab, "JI")
+  tab.set_storage_full(true)
+  mark(tab, solution)
+  expect tab.is_visible(unsaved_warning)
+  float_to_the_end(tab)
+  expect tab.count(css(".heart")) == 1
+}
+
+test "a link opens when nothing can be saved" {
+  tab = open_tab("/")
+  tab.set_storage_full(true)
+  tab.visit(link_a)
+  expect progress(tab) == "4 of 20"
+  expect tab.is_visible(unsaved_warning)
+}
+
+test "word that a move isn't saved is on the screen, and moves nothing from under a finger" {
+  tab = open_phone()
+  tab.set_storage_full(true)
+  tap_at(tab, each("#square-0-1", "#layer-0-10"), 300)
+  expect is_on_screen(tab, ".unsaved")
 }

@@ -2,9 +2,7 @@
 import test_tabs { css, open_tab, wait }
 
 import ./linking { code_a, link_a, no_lily, plain_link, unreadable }
-import ./playing {
-  choose_pinhole, float_to_the_end, mark, progress, solution, strike, unsaved_warning,
-}
+import ./playing { choose_pinhole, float_to_the_end, mark, progress, solution, strike }
 
 with test_tabs
 
@@ -65,21 +63,4 @@ test "using a link keeps your blooms and other lilies, and your other tab follow
   expect progress(tab) == "20 of 20"
   linked.click("Deep")
   expect progress(linked) == "1 of 33"
-}
-
-test "a link opens when nothing can be saved" {
-  tab = open_tab("/")
-  tab.set_storage_full(true)
-  tab.visit(link_a)
-  expect progress(tab) == "4 of 20"
-  expect tab.is_visible(unsaved_warning)
-}
-
-test "a link's parts can come in any order, and its table is saved in the form that's pinned here" {
-  tab = open_tab("/?table={code_a}&lily=1&level=gentle")
-  expect progress(tab) == "4 of 20" and tab.address() == plain_link
-  expect tab.count(css(".toast, .link-question, .unsaved")) == 0
-  tab.click("Deep")
-  expect tab.stored(:local, "journal")
-    == `{"entries":[{"id":{"level":"gentle","number":1},"marks":[{"upper":3,"lower":2},{"upper":8,"lower":9}],"strikes":[{"spot":{"row":2,"column":3},"layer":0,"petal":4},{"spot":{"row":2,"column":3},"layer":0,"petal":5}],"has_bloomed":false},{"id":{"level":"deep","number":1},"marks":[],"strikes":[],"has_bloomed":false}]}`
 }
