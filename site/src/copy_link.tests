@@ -2,7 +2,10 @@
 import test_tabs { BrowserTab, css, open_tab, wait }
 
 import ./linking { copied_link, open_elsewhere, origin }
-import ./playing { choose_pinhole, float_to_the_end, float_until_first_wave, mark, open_filled, pencil, progress, put, strike, struck_petals, text_of, unstruck_petals }
+import ./playing {
+  choose_pinhole, float_to_the_end, float_until_first_wave, mark, open_filled, pencil, progress,
+  put, strike, struck_petals, text_of, unstruck_petals,
+}
 
 with test_tabs
 
@@ -139,10 +142,4 @@ test "a lily blooms behind the link that's shown" with Copier = RefusingCopier {
   wait(10s)
   tab.click("Back to the lily")
   expect tab.count(css(".heart")) == 1
-}
-
-test "How to play mentions it" {
-  tab = open_tab("/")
-  tab.click("How to play")
-  expect tab.has_text(css("dialog"), "Copy link copies a link to this lily")
 }

@@ -111,3 +111,32 @@ test "the arrows still work once the petal that had the focus has gone" {
   tab.press("n")
   expect tab.count(css(`.candidate[tabindex="0"]`)) == 1
 }
+
+test "the arrow keys skip the pairs that don't overlap" {
+  tab = open_tab("/")
+  tab.press_in("A over B", "right")
+  expect tab.is_focused("A over J")
+  tab.press("up")
+  tab.press("down")
+  tab.press("enter")
+  expect tab.texts("H over J") == ["▲"]
+}
+
+test "the keyboard's square shows where its petals meet, as the pointer's does" {
+  tab = open_tab("/")
+  tab.press_in("A over B", "right")
+  expect text_of(tab, ".label.lit") == "A|J" and tab.count(css(".shared")) == 2
+  tab.press("tab")
+  expect text_of(tab, ".label.lit") == "I|J" and tab.count(css(".shared")) == 0
+}
+
+test "a key shows one petal's reach at a time, until a pinhole is chosen" {
+  tab = open_tab("/")
+  var shown = List<Text>()
+  for key in ["r", "r", "shift+r", "shift+r", "r", "n", "shift+r"] {
+    tab.press(key)
+    shown.push(text_of(tab, ".label.lit"))
+  }
+
+  expect shown == ["A", "B", "A", "L", "A", "C|D", "L"]
+}

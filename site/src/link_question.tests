@@ -2,7 +2,10 @@
 import test_tabs { css, open_tab, wait }
 
 import ./linking { asks, copied_link, link_a, link_b, origin, plain_link }
-import ./playing { choose_pinhole, float_until_first_wave, mark, open_filled, progress, strike, struck_petals, text_of }
+import ./playing {
+  choose_pinhole, float_until_first_wave, mark, open_filled, progress, strike, struck_petals,
+  text_of,
+}
 
 with test_tabs
 

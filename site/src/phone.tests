@@ -1,8 +1,8 @@
-// The side view, refusals and links on a phone that's 360 pixels wide.
-import test_tabs { css }
+// The page fits a phone, and works by touch. Refusals on a phone are in refusal.tests.
+import test_tabs { css, open_tab }
 
 import ./linking { link_a, plain_link }
-import ./playing { choose_pinhole, mark, progress, strike, struck_petals, text_of }
+import ./playing { mark, progress, struck_petals, text_of }
 import ./screens { is_on_screen, open_phone, tap_at }
 
 with test_tabs
@@ -22,31 +22,6 @@ test "each petal of a stack of five is a finger's size, and can be struck and pu
   }
 
   expect struck_petals(tab) == "BDEK|||B|"
-}
-
-test "a refused strike is seen from wherever it was tapped" {
-  tab = open_phone()
-  strike(tab, 1, "BCDE")
-  tap_at(tab, "#layer-0-10", each(0, 300, 590))
-  expect text_of(tab, ".close-up .refusal").contains("pinhole 4.")
-  expect is_on_screen(tab, ".close-up .refusal")
-  tab.click("Next pinhole")
-  expect tab.count(css(".close-up .refusal")) == 0
-}
-
-test "a refused mark is seen from wherever it was tapped" {
-  tab = open_phone()
-  is_circle = each(true, false)
-  if is_circle {
-    mark(tab, "BC CD DE EK KL LA")
-  } else {
-    choose_pinhole(tab, 1)
-    strike(tab, 1, "AL")
-  }
-
-  tap_at(tab, "#square-0-1", each(0, 400))
-  expect text_of(tab, ".note.trouble").contains(if is_circle { "circle" } else { "pinhole 1." })
-  expect is_on_screen(tab, ".note p")
 }
 
 test "Copy link fits, and works by touch" {
@@ -73,21 +48,8 @@ test "a link's question is on the first screen, and can be answered by touch" {
   expect tab.count(css(".link-question")) == 0
 }
 
-test "the table stays where it is when a refused strike makes way for a toast" {
-  tab = open_phone()
-  strike(tab, 1, "BCDE")
-  tab.tap("Copy link")
-  before = tab.bounding_box(css(".close-up")).height
-  tap_at(tab, "#layer-0-10", 300)
-  expect (tab.bounding_box(css(".close-up")).height - before).abs() < 0.5
-  expect is_on_screen(tab, ".refusal") and is_on_screen(tab, ".toast")
-}
-
-test "word of a link that can't be read is on the first screen, and doesn't hide a refusal" {
-  tab = open_phone()
-  tab.visit("/?level=deep&lily=7&table=!!!")
-  expect is_on_screen(tab, ".toast")
-  mark(tab, "BC CD DE EK KL LA")
-  tap_at(tab, "#square-0-1", 0)
-  expect not tab.bounding_box(css(".toast")).overlaps(tab.bounding_box(css(".note.trouble")))
+test "the deepest lily fits a small phone" {
+  tab = open_tab("/?level=deep&lily=1")
+  tab.resize(340, 700)
+  expect not tab.overflows_horizontally(css("html"))
 }

@@ -1,6 +1,6 @@
 // Going from lily to lily, and the count of blooms in each level.
 import random
-import test_tabs { css, open_tab, role, wait }
+import test_tabs { css, open_tab, wait }
 
 import ./playing { float_to_the_end, mark, open_filled, put, text_of }
 
@@ -15,20 +15,6 @@ test "a lily that blooms twice is counted once" {
   expect text_of(tab, "small.blooms") == "1"
   tab.click("Try another")
   expect text_of(tab, ".lily-name") == "Lily 2"
-}
-
-test "leaving a lily while it floats doesn't open the next one" {
-  tab = open_filled()
-  tab.click("Float the lily")
-  tab.click("Next lily")
-  wait(10s)
-  expect tab.count(css(".open-petal")) == 0
-    and not tab.is_visible(role(:img, "You’ve opened this one"))
-  tab.click("Previous lily")
-  tab.double_click("Float the lily")
-  expect not tab.is_visible(role(:img, "You’ve opened this one"))
-  wait(10s)
-  expect tab.is_visible(role(:img, "You’ve opened this one"))
 }
 
 test "coming back to a level finds the lily that was left, though it has no marks" {

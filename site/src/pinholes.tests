@@ -1,3 +1,4 @@
+// The list of pinholes, with its ticks and crosses.
 import test_tabs { css, open_tab }
 
 import ./playing { mark, text_of }
@@ -12,36 +13,12 @@ test "a pinhole lists its facts, and its petals in an order that gives nothing a
     == "The top layer is pink. No pink petal touches a white one."
 }
 
-test "the close-up narrows down as the table is filled" {
-  tab = open_tab("/")
-  tab.click("Previous pinhole")
-  expect text_of(tab, ".close-up p") == "Pinhole 10. The top layer is pink."
-  expect text_of(tab, ".leaf") == "B C D|B C D|B C D" and tab.count(css(".pierced")) == 6
-  mark(tab, "BC BD")
-  expect text_of(tab, ".leaf") == "B|C D|C D"
-  tab.click("Next pinhole")
-  expect text_of(tab, ".pin.chosen") == "1"
-}
-
 test "a pinhole is ticked when its stack is finished, and crossed when the table breaks it" {
   tab = open_tab("/")
   mark(tab, "IJ BC CD")
   expect text_of(tab, ".met .ordinal") == "1|10" and text_of(tab, ".broken .ordinal") == "2"
   mark(tab, "DC")
   expect text_of(tab, ".met .ordinal") == "1|2" and text_of(tab, ".broken .ordinal") == ""
-}
-
-test "the side view warns just when the table goes against its own pinhole" {
-  tab = open_tab("/")
-  calm = "Side view: what your table allows in each layer."
-  expect text_of(tab, ".caption") == calm
-  mark(tab, "IJ")
-  expect text_of(tab, ".caption") == calm and tab.count(css(".close-up.broken")) == 0
-  mark(tab, "JI")
-  expect text_of(tab, ".caption") == "Your table goes against this pinhole."
-  expect tab.count(css(".close-up.broken")) == 1 and text_of(tab, ".leaf") == "J|I"
-  tab.click("Next pinhole")
-  expect text_of(tab, ".caption") == calm and tab.count(css(".close-up.broken")) == 0
 }
 
 test "the tick and the cross say what they mean" {

@@ -1,5 +1,4 @@
-// When storage is full or a move is dropped, you can play on, and the page says that it isn't
-// saved.
+// When storage is full or a move is dropped, the page says so, and you can play on.
 import test_tabs { BrowserTab, css, open_tab, wait }
 
 import ./linking { asks, link_a }

@@ -1,4 +1,5 @@
-import test_tabs { css, open_tab, wait }
+// Floating the lily on the page. floating.tests has the tests of which petals open.
+import test_tabs { css, open_tab, role, wait }
 
 import ./playing { float_to_the_end, float_until_first_wave, mark, open_filled, solution, text_of }
 
@@ -40,4 +41,18 @@ test "changing the table takes the lily out of the water" {
   tab.click("Undo")
   wait(10s)
   expect tab.count(css(".open-petal, .heart")) == 0 and tab.is_disabled("Float the lily")
+}
+
+test "leaving a lily while it floats doesn't open the next one" {
+  tab = open_filled()
+  tab.click("Float the lily")
+  tab.click("Next lily")
+  wait(10s)
+  expect tab.count(css(".open-petal")) == 0
+    and not tab.is_visible(role(:img, "You’ve opened this one"))
+  tab.click("Previous lily")
+  tab.double_click("Float the lily")
+  expect not tab.is_visible(role(:img, "You’ve opened this one"))
+  wait(10s)
+  expect tab.is_visible(role(:img, "You’ve opened this one"))
 }

@@ -3,12 +3,18 @@
 import random { Rng }
 import test_tabs { BrowserTab, css, open_tab }
 
-import ./lily { Lily }
+import ./hints { next_hint }
+import ./lily { Lily, Pair, Petal, Spot }
 import ./linking { copied_link, open_elsewhere }
 import ./plain { consequences, layers_of, open_pairs, pairs_in, stacks_left, table_for }
-import ./playing { choose_pinhole, drawn_from_the_top, press, progress, struck_petals, text_of, unstruck_petals }
+import ./playing {
+  choose_pinhole, drawn_from_the_top, press, progress, struck_petals, text_of, unstruck_petals,
+}
 import ./puzzle { Puzzle }
 import ./samples { named, spelled }
+import ./setter { Level, puzzle_for }
+import ./sheet { Sheet }
+import ./strikes { Strike }
 import ./wording { layer_name }
 
 with test_tabs

@@ -1,14 +1,12 @@
-// The first lily's pinholes and stacks are written out in setter.tests.
-import test_tabs { BrowserTab, css, open_tab }
+// Striking and putting. The first lily's pinholes and stacks are written out in setter.tests.
+import test_tabs { css, open_tab }
 
-import ./playing { choose_pinhole, float_to_the_end, mark, pencil, progress, put, strike, struck_petals, text_of, unstruck_petals }
+import ./playing {
+  choose_pinhole, float_to_the_end, mark, pencil, progress, put, strike, struck_petals, text_of,
+  unstruck_petals,
+}
 
 with test_tabs
-
-fn names_pinhole(tab: BrowserTab, number: Int) -> Bool {
-  text_of(tab, ".note.trouble p")
-    == "That would leave no way to stack pinhole {number}. Take back a strike or a mark first."
-}
 
 test "a put and a strike are one move each, and what follows is penciled" {
   tab = open_tab("/")
@@ -56,23 +54,6 @@ test "pencil carries on through other pinholes, and goes with the strike that it
   expect text_of(tab, ".strike-count") == "1 strike|2 strikes|2 strikes"
 }
 
-test "a move that would leave no stack is refused, and a hint finds the wrong strike" {
-  tab = open_tab("/")
-  strike(tab, 1, "I")
-  expect pencil(tab) == "JI" and text_of(tab, ".broken .ordinal") == "1"
-  strike(tab, 1, "J")
-  expect names_pinhole(tab, 1) and struck_petals(tab) == "I|"
-  choose_pinhole(tab, 2)
-  mark(tab, "IJ")
-  expect names_pinhole(tab, 1) and pencil(tab) == "JI"
-  tab.click("Hint")
-  expect text_of(tab, ".note p")
-    == "Look again at pinhole 1. You’ve struck I from the top layer, and that strike is wrong."
-  expect text_of(tab, ".pin.chosen") == "1"
-  tab.click("Undo")
-  expect progress(tab) == "0 of 20" and struck_petals(tab) == "|" and tab.is_disabled("Undo")
-}
-
 test "strikes that go against the facts are allowed and crossed, and they're kept" {
   tab = open_tab("/?level=deep&lily=7")
   choose_pinhole(tab, 4)
@@ -87,18 +68,6 @@ test "strikes that go against the facts are allowed and crossed, and they're kep
   expect struck_petals(tab) == "||||" and tab.count(css(".strike-count")) == 0
   tab.click("Undo")
   expect struck_petals(tab) == "|||CK|"
-}
-
-test "a mark that goes against the pencil is refused, but the mark behind it can be turned over" {
-  tab = open_tab("/")
-  choose_pinhole(tab, 5)
-  put(tab, 2, "G")
-  mark(tab, "GF")
-  expect pencil(tab) == "HF HG" and progress(tab) == "3 of 20"
-  mark(tab, "GH")
-  expect names_pinhole(tab, 5) and pencil(tab) == "HF HG"
-  mark(tab, "FG")
-  expect pencil(tab) == "FH GH" and tab.texts("F over G") == ["▲"]
 }
 
 test "a lily can be opened with no marks at all" {
@@ -128,28 +97,26 @@ test "a put strikes the petals that aren't shown too, and putting again isn't a 
   expect struck_petals(tab) == "|" and progress(tab) == "1 of 20"
 }
 
-test "a put that would leave another pinhole no stack is refused whole, and names that one" {
-  tab = open_tab("/?level=deep&lily=7")
-
-  // Pinhole 3 has B, C and D, which are all at pinhole 4 too.
-  choose_pinhole(tab, 3)
-  strike(tab, 1, "B")
-  choose_pinhole(tab, 4)
-  put(tab, 1, "B")
-  expect names_pinhole(tab, 3) and struck_petals(tab) == "||||"
-  tab.click("Undo")
-  expect tab.is_disabled("Undo") and tab.count(css(".strike-count")) == 0
+test "the side view narrows down as the table is filled" {
+  tab = open_tab("/")
+  tab.click("Previous pinhole")
+  expect text_of(tab, ".close-up p") == "Pinhole 10. The top layer is pink."
+  expect text_of(tab, ".leaf") == "B C D|B C D|B C D" and tab.count(css(".pierced")) == 6
+  mark(tab, "BC BD")
+  expect text_of(tab, ".leaf") == "B|C D|C D"
+  tab.click("Next pinhole")
+  expect text_of(tab, ".pin.chosen") == "1"
 }
 
-test "a hint says when it rests on strikes" {
+test "the side view warns just when the table goes against its own pinhole" {
   tab = open_tab("/")
-  mark(tab, "IJ DC HI")
-  choose_pinhole(tab, 4)
-  strike(tab, 3, "G")
-  tab.click("Hint")
-  expect text_of(tab, ".note p")
-    .starts_with("Pinhole 4 settles F and G, given its strikes and what")
-  tab.click("Show me how")
-  expect text_of(tab, ".note p")
-    == "From the top down, pinhole 4, its strikes and your table allow only GFE. So G lies over F."
+  calm = "Side view: what your table allows in each layer."
+  expect text_of(tab, ".caption") == calm
+  mark(tab, "IJ")
+  expect text_of(tab, ".caption") == calm and tab.count(css(".close-up.broken")) == 0
+  mark(tab, "JI")
+  expect text_of(tab, ".caption") == "Your table goes against this pinhole."
+  expect tab.count(css(".close-up.broken")) == 1 and text_of(tab, ".leaf") == "J|I"
+  tab.click("Next pinhole")
+  expect text_of(tab, ".caption") == calm and tab.count(css(".close-up.broken")) == 0
 }
