@@ -70,7 +70,7 @@ h2 { font-family: var(--font-heading); font-size: 1.3rem; font-weight: 600 }
      takes the foot. The side view keeps its height meanwhile, so that the table doesn't move. */
   .toasts { --toasts-inset: 1rem 1rem auto auto }
   main:has(.toast) .refusal { position: fixed; inset-inline: 0.75rem }
-  main:has(.toast) .close-up:has(.refusal)::after { content: ""; height: var(--caption-height) }
+  main:has(.toast) .side-view:has(.refusal)::after { content: ""; height: var(--caption-height) }
 }
 
 @media (width < 44rem) {

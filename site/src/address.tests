@@ -1,8 +1,8 @@
 // An address opens the lily that it names, or says that it names none.
 import test_tabs { BrowserTab, css, open_tab, wait }
 
-import ./linking { code_a, no_lily, plain_link }
 import ./playing { mark, progress, text_of }
+import ./sample_links { code_a, no_lily, plain_link }
 
 with test_tabs
 

@@ -7,11 +7,11 @@ import ./copy_link { BrowserCopier, Copier }
 import ./floating { Opening }
 import ./game
 import ./help { Help, Shortcut, commands }
-import ./layers
 import ./link_question { LinkQuestion }
 import ./picker { Picker }
-import ./pinholes { CloseUp, PinholeList }
+import ./pinholes { PinholeList }
 import ./pond { Pond }
+import ./side_view { SideView }
 import ./unsaved { Unsaved }
 import ./worksheet { Worksheet, show_hint }
 
@@ -30,7 +30,7 @@ view Page() {
       :previous_pinhole => attention.step(-1)
       :next_petal => attention.step_petal(1)
       :previous_petal => attention.step_petal(-1)
-      :switch_tool => layers.switch_tool()
+      :switch_tool => side_view.switch_tool()
       :hint => show_hint()
       :undo => game.step_back()
       :redo => game.step_forward()
@@ -49,7 +49,7 @@ view Page() {
       <button on.click={@shows_help = true}>"How to play"</button>
     </header>
     <LinkQuestion/>
-    <section class="lily-column" aria-label="The lily"><Pond/><CloseUp/></section>
+    <section class="lily-column" aria-label="The lily"><Pond/><SideView/></section>
     <Worksheet/>
     <PinholeList/>
     if @shows_help { <Help on.close={@shows_help = false}/> }

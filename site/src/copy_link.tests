@@ -1,11 +1,11 @@
 // Each link is copied in one browser, and opened in another that has never been to the page.
 import test_tabs { BrowserTab, css, open_tab, wait }
 
-import ./linking { copied_link, open_elsewhere, origin }
 import ./playing {
   choose_pinhole, float_to_the_end, float_until_first_wave, mark, open_filled, pencil, progress,
   put, strike, struck_petals, text_of, unstruck_petals,
 }
+import ./sample_links { copied_link, open_elsewhere, origin }
 
 with test_tabs
 

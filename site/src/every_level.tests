@@ -5,7 +5,7 @@ import test_tabs { BrowserTab, css, open_tab, role }
 import ./facts { colors_of }
 import ./lily { Color, Pair, letter, petals }
 import ./plain { consequences, peeled }
-import ./playing { float_to_the_end, mark, press, progress, text_of }
+import ./playing { float_to_the_end, mark, press_square, progress, text_of }
 import ./puzzle { Puzzle }
 import ./samples { spelled }
 import ./setter { Level, Number, puzzle_for }
@@ -93,7 +93,7 @@ test "a lily is shown as it was set, and its answer opens it" {
   tab = open_lily(level, number)
   expect_to_show(tab, puzzle)
   expect tab.count(css(".square")) == truth.size * 2
-  for pair in truth { press(tab, pair) }
+  for pair in truth { press_square(tab, pair) }
   expect progress(tab) == "{truth.size} of {truth.size}"
   float_to_the_end(tab, within: 15s)
   expect tab.texts(css(".open-petal")).join("") == spelled(peeled(truth).flat_map(wave => wave))
@@ -111,7 +111,7 @@ test "a lily snags on its one wrong pair" {
   turned = loose[each(0, loose.size - 1)]
   tab = open_lily(level, number)
   for pair in truth {
-    press(tab, if pair == turned { pair.flipped() } else { pair })
+    press_square(tab, if pair == turned { pair.flipped() } else { pair })
   }
 
   float_to_the_end(tab)

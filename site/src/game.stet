@@ -151,8 +151,8 @@ pub fn open(chosen: LilyId) {
   // The lily that's being left isn't in the journal yet if a link opened it.
   left = replace(edit @id, chosen)
   @saved.change(it => {
-    it.put(it.entry(left))
-    it.put(it.entry(chosen))
+    it.record(it.entry(left))
+    it.record(it.entry(chosen))
   })
 
   @is_move_dropped = false
@@ -259,7 +259,7 @@ fn bloom() {
   // This comes first, since saving folds the lily up if another tab has changed its table.
   @notice = :bloomed
   current = @id
-  @saved.change(it => it.put(Entry { ..it.entry(current), has_bloomed: true }))
+  @saved.change(it => it.record(Entry { ..it.entry(current), has_bloomed: true }))
 }
 
 pub fn fold_up() {

@@ -34,7 +34,7 @@ pub fn Journal.entry(self, id: LilyId) -> Entry {
   @entries.first_where(entry => entry.id == id) else Entry { id }
 }
 
-pub fn Journal.put(edit self, entry: Entry) {
+pub fn Journal.record(edit self, entry: Entry) {
   claim @entry(entry.id) == entry and @latest() == entry.id
   claim every other in @entries {
     other == entry or (other.id != entry.id and old @entries.has(other))
@@ -79,7 +79,7 @@ pub fn Journal.replace_work(edit self, id: LilyId, seen: Work, work: Work) {
 
   current = @entry(id)
   if current.work() == seen {
-    @put(Entry { ..current, marks: work.marks, strikes: work.strikes })
+    @record(Entry { ..current, marks: work.marks, strikes: work.strikes })
   }
 }
 

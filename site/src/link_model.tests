@@ -2,7 +2,7 @@
 import random { Rng }
 import test_tabs { BrowserTab, css, open_tab }
 
-import ./linking { address_in, asks, copied_link }
+import ./sample_links { address_in, asks, copied_link }
 
 with test_tabs
 
@@ -32,7 +32,7 @@ type Step =
   | reloaded
   | changed_lily
 
-fn press(tab: BrowserTab, target: Str) {
+fn toggle_target(tab: BrowserTab, target: Str) {
   tab.click(css(".pin", text: "4"))
   tab.click(css(target))
 }
@@ -44,7 +44,7 @@ fn shown(tab: BrowserTab) -> Table {
 
 fn link_to(table: Table, name: Str) -> Text {
   friend = open_tab("/", browser: name)
-  for target in table { press(friend, target) }
+  for target in table { toggle_target(friend, target) }
   link = address_in(copied_link(friend))
   friend.close()
   link
@@ -93,7 +93,7 @@ fn Model.step_at_random(edit self, links: [(Text, Table)], edit rng: Rng) -> Ste
     }
     2..=3 => {
       target = targets[rng.below(targets.size)]
-      press(tab, target)
+      toggle_target(tab, target)
       @make_move(at, Set.of(targets.filter(it => @saved.has(it) != (it == target))))
       :moved
     }

@@ -1,11 +1,11 @@
 // Opening a link when you already have a different table on its lily.
 import test_tabs { css, open_tab, wait }
 
-import ./linking { asks, copied_link, link_a, link_b, origin, plain_link }
 import ./playing {
   choose_pinhole, float_until_first_wave, mark, open_filled, progress, strike, struck_petals,
   text_of,
 }
+import ./sample_links { asks, copied_link, link_a, link_b, origin, plain_link }
 
 with test_tabs
 

@@ -1,8 +1,8 @@
 // Opening a link that holds a table.
 import test_tabs { css, open_tab, wait }
 
-import ./linking { code_a, link_a, no_lily, plain_link, unreadable }
 import ./playing { choose_pinhole, float_to_the_end, mark, progress, solution, strike }
+import ./sample_links { code_a, link_a, no_lily, plain_link, unreadable }
 
 with test_tabs
 

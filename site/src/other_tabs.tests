@@ -2,11 +2,11 @@
 import random { Rng }
 import test_tabs { BrowserTab, css, open_tab, wait }
 
-import ./linking { asks, link_b }
 import ./playing {
   float_to_the_end, float_until_first_wave, mark, open_filled, progress, put, solution, strike,
   struck_petals, text_of, while_frozen,
 }
+import ./sample_links { asks, link_b }
 
 with test_tabs
 

@@ -7,10 +7,10 @@ import ./chip { Chip }
 import ./game
 import ./lily { Pair, letter, petal_count, petals }
 
-table Entry | symbol: Str {
-  blank     | ""
-  over      | "▲"
-  under     | "▼"
+table Relation | symbol: Str {
+  blank        | ""
+  over         | "▲"
+  under        | "▼"
 }
 
 pub view PairTable() {
@@ -45,20 +45,20 @@ pub view PairTable() {
 }
 
 view Square(pair: Pair, is_cursor: Bool, on.visit) {
-  live entry = entry_for(pair)
+  live relation = relation_for(pair)
   live is_inked = game.sheet.marks.has(pair) or game.sheet.marks.has(pair.flipped())
-  live is_penciled = @entry != :blank and not @is_inked
+  live is_penciled = @relation != :blank and not @is_inked
 
   <button
     id="square-{pair.upper}-{pair.lower}"
-    class="plain square {@entry.name}"
+    class="plain square {@relation.name}"
     class.penciled={@is_penciled}
     class.pierced={attention.stack.has(pair.upper) and attention.stack.has(pair.lower)}
     class.snagged={game.snagged.has(pair.upper) and game.snagged.has(pair.lower)}
     tabindex={if is_cursor { 0 } else { -1 }}
     aria-label="{letter(pair.upper)} over {letter(pair.lower)}"
-    aria-pressed={@entry == :over}
-    aria-description={if @is_penciled { "{@entry.name}, in pencil" } else { "{@entry.name}" }}
+    aria-pressed={@relation == :over}
+    aria-description={if @is_penciled { "{@relation.name}, in pencil" } else { "{@relation.name}" }}
     on.click={game.toggle(pair)}
     on.pointerenter={attention.point_at([pair.upper, pair.lower])}
     on.pointerleave={attention.point_at([])}
@@ -69,11 +69,11 @@ view Square(pair: Pair, is_cursor: Bool, on.visit) {
     on.blur={attention.point_at([])}
     on.keydown={move_focus(pair, event)}
   >
-    {@entry.symbol}
+    {@relation.symbol}
   </button>
 }
 
-fn entry_for(pair: Pair) -> Entry {
+fn relation_for(pair: Pair) -> Relation {
   if game.sheet.order.has(pair) { return :over }
   if game.sheet.order.has(pair.flipped()) { :under } else { :blank }
 }

@@ -1,8 +1,8 @@
 // The page fits a phone, and works by touch. Refusals on a phone are in refusal.tests.
 import test_tabs { css, open_tab }
 
-import ./linking { link_a, plain_link }
 import ./playing { mark, progress, struck_petals, text_of }
+import ./sample_links { link_a, plain_link }
 import ./screens { is_on_screen, open_phone, tap_at }
 
 with test_tabs

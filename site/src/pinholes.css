@@ -27,13 +27,7 @@ li { display: grid; margin: 0 }
 .chips { display: flex; gap: 2px }
 .verdict { display: grid }
 .met .verdict { color: #23784d }
-
-.close-up { --caption-height: 2.9rem; display: flex; flex-direction: column; gap: 0.2rem; padding: 0.4rem 0.5rem; border: 1px solid var(--rule); border-radius: 0.9rem; background: var(--sheet) }
-.close-up header { display: grid; grid-template-columns: auto 1fr auto; align-items: center; min-height: 2.8rem; line-height: 1.3; text-align: center }
-.caption { display: grid; place-items: center; min-height: var(--caption-height); padding: 0.2rem 0.5rem; text-align: center }
-.refusal { border-radius: 0.6rem; background: #f9dcd3; color: #7a2412; box-shadow: 0 0 0 1px }
-
-.pinhole.broken, .close-up.broken { background: #f9dcd3; color: #7a2412 }
+.pinhole.broken { background: #f9dcd3; color: #7a2412 }
 
 @media (width < 66rem) {
   .pinholes { grid-column: 1 / -1 }

@@ -1,12 +1,11 @@
-// The list of pinholes, and a close look at the one that's chosen.
+// The list of pinholes.
 import icons { Icon }
 
 import ./attention
 import ./chip { Chip }
 import ./facts { Pinhole, colors_of }
 import ./game
-import ./layers { Layers }
-import ./wording { no_stack, sentence }
+import ./wording { sentence }
 
 pub view PinholeList() {
   <section class="pinholes" aria-label="Pinholes">
@@ -62,45 +61,8 @@ view Card(index: Size, pinhole: Pinhole) {
   </button>
 }
 
-view Facts(pinhole: Pinhole) {
+pub view Facts(pinhole: Pinhole) {
   colors = colors_of(game.lily, game.lily.petals_at(pinhole.spot))
 
   <span class="facts">{pinhole.facts.map(fact => sentence(fact, colors)).join(" ")}</span>
-}
-
-pub view CloseUp() {
-  live is_broken = game.sheet.standing(attention.pinhole) == :broken
-  live has_strikes = game.strike_count(attention.pinhole_index) > 0
-
-  <div class="close-up" class.broken={@is_broken}>
-    <header>
-      <button class="ghost icon" aria-label="Previous pinhole" on.click={attention.step(-1)}>
-        <Icon name={icons.chevron_left}/>
-      </button>
-      <p aria-live="polite">
-        <b>"Pinhole {attention.pinhole_index + 1}. "</b><Facts pinhole={attention.pinhole}/>
-      </p>
-      <button class="ghost icon" aria-label="Next pinhole" on.click={attention.step(1)}>
-        <Icon name={icons.chevron_right}/>
-      </button>
-    </header>
-    <Layers/>
-    // The note says this too, and announces it, but may be out of sight from here.
-    if game.notice is some(:strike_refused(stuck, tried_at))
-        and tried_at == attention.pinhole.spot {
-      <small class="caption refusal">{no_stack(game.pinhole_at(stuck.spot))}</small>
-    } else {
-      <small class="muted caption">
-        if @is_broken and @has_strikes {
-          "Your table and strikes go against this pinhole."
-        } else if @is_broken {
-          "Your table goes against this pinhole."
-        } else if @has_strikes {
-          "Side view: what your table and strikes allow in each layer."
-        } else {
-          "Side view: what your table allows in each layer."
-        }
-      </small>
-    }
-  </div>
 }

@@ -34,7 +34,7 @@ test "a card chooses its pinhole, and the side view names its layers as the fact
   expect text_of(tab, ".layer small") == "top|second|third|fourth|bottom"
   tab.click(css(".pinhole", showing: "The third layer is pink."))
   expect text_of(tab, ".pinhole[aria-pressed=true] .ordinal") == "6"
-  expect text_of(tab, ".close-up p") == "Pinhole 6. The third layer is pink."
+  expect text_of(tab, ".side-view p") == "Pinhole 6. The third layer is pink."
   mark(tab, "GD DC CE")
   expect text_of(tab, ".layer small") == "top|second|third|bottom"
   expect text_of(tab, ".leaf.paper-pink") == "G|C" and text_of(tab, ".leaf.paper-gold") == "D"

@@ -5,12 +5,13 @@ import test_tabs { BrowserTab, css, open_tab }
 
 import ./hints { next_hint }
 import ./lily { Lily, Pair, Petal, Spot }
-import ./linking { copied_link, open_elsewhere }
 import ./plain { consequences, layers_of, open_pairs, pairs_in, stacks_left, table_for }
 import ./playing {
-  choose_pinhole, drawn_from_the_top, press, progress, struck_petals, text_of, unstruck_petals,
+  choose_pinhole, drawn_from_the_top, press_square, progress, struck_petals, text_of,
+  unstruck_petals,
 }
 import ./puzzle { Puzzle }
+import ./sample_links { copied_link, open_elsewhere }
 import ./samples { named, spelled }
 import ./setter { Level, puzzle_for }
 import ./sheet { Sheet }
@@ -93,8 +94,8 @@ fn squares_of(shape: Lily) -> List<Pair> {
 }
 
 // Returns false if the mark was refused.
-fn Model.press(edit self, tab: BrowserTab, pair: Pair) -> Bool {
-  press(tab, pair)
+fn Model.press_square(edit self, tab: BrowserTab, pair: Pair) -> Bool {
+  press_square(tab, pair)
   others = @marks.filter(mark => mark != pair and mark != pair.flipped())
   if not consequences(others).has(pair.flipped()) {
     return @try_to_write(tab, if @marks.has(pair) { others } else { others + [pair] }, @strikes)
@@ -118,7 +119,7 @@ fn Model.follow_hint(edit self, tab: BrowserTab) {
   if @marks.first_where(mark => not @puzzle.answer.has(mark)) is some(wrong) {
     (upper, lower) = (spelled([wrong.upper]), spelled([wrong.lower]))
     expect text_of(tab, ".note p") == "Look again at {upper} over {lower}. That mark is wrong."
-    _ = @press(tab, wrong)
+    _ = @press_square(tab, wrong)
   } else if @strikes.first_where(
     it => @puzzle.answer.stack_at(@puzzle.lily, it.spot)[it.layer] == it.petal
   ) is some(wrong) {
@@ -162,7 +163,7 @@ fn Model.move_at_random(edit self, tab: BrowserTab, edit rng: Rng) -> Move {
       }
 
       pair = choices[rng.below(choices.size)]
-      is_taken = @press(tab, if rng.below(2) == 0 { pair } else { pair.flipped() })
+      is_taken = @press_square(tab, if rng.below(2) == 0 { pair } else { pair.flipped() })
       if is_taken { :marked } else { :refused }
     }
     12..=14 => {

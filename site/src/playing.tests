@@ -59,7 +59,9 @@ pub fn pencil(tab: BrowserTab) -> Text {
   found.join(" ")
 }
 
-pub fn press(tab: BrowserTab, pair: Pair) { tab.click(css("#square-{pair.upper}-{pair.lower}")) }
+pub fn press_square(tab: BrowserTab, pair: Pair) {
+  tab.click(css("#square-{pair.upper}-{pair.lower}"))
+}
 
 pub fn choose_pinhole(tab: BrowserTab, number: Int) { tab.click(css(".pin", text: "{number}")) }
 

@@ -92,10 +92,10 @@ test "a refused strike is seen from wherever it was tapped" {
   tab = open_phone()
   strike(tab, 1, "BCDE")
   tap_at(tab, "#layer-0-10", each(0, 300, 590))
-  expect text_of(tab, ".close-up .refusal").contains("pinhole 4.")
-  expect is_on_screen(tab, ".close-up .refusal")
+  expect text_of(tab, ".side-view .refusal").contains("pinhole 4.")
+  expect is_on_screen(tab, ".side-view .refusal")
   tab.click("Next pinhole")
-  expect tab.count(css(".close-up .refusal")) == 0
+  expect tab.count(css(".side-view .refusal")) == 0
 }
 
 test "a refused mark is seen from wherever it was tapped" {
@@ -117,9 +117,9 @@ test "the table stays where it is when a refused strike makes way for a toast" {
   tab = open_phone()
   strike(tab, 1, "BCDE")
   tab.tap("Copy link")
-  before = tab.bounding_box(css(".close-up")).height
+  before = tab.bounding_box(css(".side-view")).height
   tap_at(tab, "#layer-0-10", 300)
-  expect (tab.bounding_box(css(".close-up")).height - before).abs() < 0.5
+  expect (tab.bounding_box(css(".side-view")).height - before).abs() < 0.5
   expect is_on_screen(tab, ".refusal") and is_on_screen(tab, ".toast")
 }
 

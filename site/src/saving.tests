@@ -1,8 +1,8 @@
 // What the browser keeps, and how saved text is read. See also other_tabs.tests and unsaved.tests.
 import test_tabs { BrowserTab, css, open_tab }
 
-import ./linking { code_a, plain_link }
 import ./playing { float_to_the_end, mark, open_filled, progress, text_of }
+import ./sample_links { code_a, plain_link }
 
 with test_tabs
 

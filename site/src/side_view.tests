@@ -28,7 +28,7 @@ test "a put and a strike are one move each, and what follows is penciled" {
 test "strikes that settle no pair yet are put to use by later marks" {
   tab = open_tab("/?level=deep&lily=7")
   choose_pinhole(tab, 4)
-  expect text_of(tab, ".close-up p") == "Pinhole 4. The fourth layer is white."
+  expect text_of(tab, ".side-view p") == "Pinhole 4. The fourth layer is white."
   expect unstruck_petals(tab) == "BCDEK|BCDEK|BCDEK|BCDEK|BCDEK"
   strike(tab, 4, "BDE")
   expect progress(tab) == "0 of 33"
@@ -100,7 +100,7 @@ test "a put strikes the petals that aren't shown too, and putting again isn't a 
 test "the side view narrows down as the table is filled" {
   tab = open_tab("/")
   tab.click("Previous pinhole")
-  expect text_of(tab, ".close-up p") == "Pinhole 10. The top layer is pink."
+  expect text_of(tab, ".side-view p") == "Pinhole 10. The top layer is pink."
   expect text_of(tab, ".leaf") == "B C D|B C D|B C D" and tab.count(css(".pierced")) == 6
   mark(tab, "BC BD")
   expect text_of(tab, ".leaf") == "B|C D|C D"
@@ -113,10 +113,10 @@ test "the side view warns just when the table goes against its own pinhole" {
   calm = "Side view: what your table allows in each layer."
   expect text_of(tab, ".caption") == calm
   mark(tab, "IJ")
-  expect text_of(tab, ".caption") == calm and tab.count(css(".close-up.broken")) == 0
+  expect text_of(tab, ".caption") == calm and tab.count(css(".side-view.broken")) == 0
   mark(tab, "JI")
   expect text_of(tab, ".caption") == "Your table goes against this pinhole."
-  expect tab.count(css(".close-up.broken")) == 1 and text_of(tab, ".leaf") == "J|I"
+  expect tab.count(css(".side-view.broken")) == 1 and text_of(tab, ".leaf") == "J|I"
   tab.click("Next pinhole")
-  expect text_of(tab, ".caption") == calm and tab.count(css(".close-up.broken")) == 0
+  expect text_of(tab, ".caption") == calm and tab.count(css(".side-view.broken")) == 0
 }

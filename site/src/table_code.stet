@@ -32,10 +32,10 @@ fn places_on(lily: Lily, pinholes: [Pinhole]) -> List<Place> {
     }
   }
 
-  marks + pinholes.flat_map(pinhole => side_view(pinhole.spot, lily.petals_at(pinhole.spot)))
+  marks + pinholes.flat_map(pinhole => places_at(pinhole.spot, lily.petals_at(pinhole.spot)))
 }
 
-fn side_view(spot: Spot, pierced: [Petal]) -> List<Place> {
+fn places_at(spot: Spot, pierced: [Petal]) -> List<Place> {
   claim every place: Place {
     result.has(place)
       == (place is :strike(it)

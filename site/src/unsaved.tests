@@ -1,11 +1,11 @@
 // When storage is full or a move is dropped, the page says so, and you can play on.
 import test_tabs { BrowserTab, css, open_tab, wait }
 
-import ./linking { asks, link_a }
 import ./playing {
   float_to_the_end, mark, open_filled, progress, put, solution, strike, text_of, unsaved_warning,
   while_frozen,
 }
+import ./sample_links { asks, link_a }
 import ./screens { is_on_screen, open_phone, tap_at }
 
 with test_tabs

@@ -1,10 +1,13 @@
-// The layers of the side view, where petals are struck and put.
+// The chosen pinhole from the side, where petals are struck and put.
+import icons { Icon }
+
 import ./attention
 import ./chip { Chip }
 import ./game
 import ./lily { Petal, letter }
+import ./pinholes { Facts }
 import ./strikes { Strike }
-import ./wording { layer_name }
+import ./wording { layer_name, no_stack }
 
 // What pressing a petal does, unless it's struck.
 table Tool | title: Str {
@@ -33,7 +36,45 @@ pub fn switch_tool() {
   @tool = if @tool == :strike { :put } else { :strike }
 }
 
-pub view Layers() {
+pub view SideView() {
+  live is_broken = game.sheet.standing(attention.pinhole) == :broken
+  live has_strikes = game.strike_count(attention.pinhole_index) > 0
+
+  <div class="side-view" class.broken={@is_broken}>
+    <header>
+      <button class="ghost icon" aria-label="Previous pinhole" on.click={attention.step(-1)}>
+        <Icon name={icons.chevron_left}/>
+      </button>
+      <p aria-live="polite">
+        <b>"Pinhole {attention.pinhole_index + 1}. "</b><Facts pinhole={attention.pinhole}/>
+      </p>
+      <button class="ghost icon" aria-label="Next pinhole" on.click={attention.step(1)}>
+        <Icon name={icons.chevron_right}/>
+      </button>
+    </header>
+    <ToolChoice/>
+    <Layers/>
+    // The note says this too, and announces it, but may be out of sight from here.
+    if game.notice is some(:strike_refused(stuck, tried_at))
+        and tried_at == attention.pinhole.spot {
+      <small class="caption refusal">{no_stack(game.pinhole_at(stuck.spot))}</small>
+    } else {
+      <small class="muted caption">
+        if @is_broken and @has_strikes {
+          "Your table and strikes go against this pinhole."
+        } else if @is_broken {
+          "Your table goes against this pinhole."
+        } else if @has_strikes {
+          "Side view: what your table and strikes allow in each layer."
+        } else {
+          "Side view: what your table allows in each layer."
+        }
+      </small>
+    }
+  </div>
+}
+
+view ToolChoice() {
   <div class="row tools">
     <small class="muted">"Press a petal to"</small>
     <div class="segmented" role="group" aria-label="What pressing a petal does">
@@ -42,7 +83,9 @@ pub view Layers() {
       }
     </div>
   </div>
+}
 
+view Layers() {
   // A petal can go when its strike is taken back, and then the focus falls to this.
   <div
     class="layers"
