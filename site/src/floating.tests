@@ -2,12 +2,13 @@ import ./lily { Lily }
 import ./samples { even_lily, pair, pairs, spelled }
 import ./sheet { Sheet }
 import ./stacking { Stacking }
+import ./work { Work }
 
 // Round the ring, A and G are the highest petals, and D and J the lowest.
 const answer = Stacking { depths: [0, 1, 2, 3, 2, 1, 0, 1, 2, 3, 2, 1] }
 
 fn floated(marks: Str) -> Opening {
-  float(answer.pairs(even_lily(1)), Sheet.of(even_lily(1), pairs(marks), []).order)
+  float(answer.pairs(even_lily(1)), Sheet.of(even_lily(1), Work { marks: pairs(marks) }).order)
 }
 
 test "a right table opens layer by layer" {
@@ -24,7 +25,7 @@ test "a wrong table opens as far as its mistake" {
 
 test "each petal opens once, as soon as nothing lies on it" (lily: Lily, stacking: Stacking) {
   marks = stacking.pairs(lily)
-  waves = float(marks, Sheet.of(lily, marks, []).order).waves
+  waves = float(marks, Sheet.of(lily, Work { marks }).order).waves
   expect waves.flat_map(wave => wave).sorted() == petals
   for at, wave in waves {
     for petal in wave {

@@ -6,13 +6,14 @@ import widgets/toasts
 
 import ./floating { float }
 import ./hints { Hint, Lead, next_hint }
-import ./journal { Entry, Journal, LilyId, Work }
+import ./journal { Entry, Journal, LilyId }
 import ./lily { Pair, Petal, Spot, petal_count }
 import ./pencil { NoStack }
 import ./setter { Level, Number, puzzle_for }
 import ./sheet { Circle, Sheet }
 import ./strikes { Strike, strikes_to_put }
 import ./table_code { code_for, sheet_from }
+import ./work { Work }
 
 const soaking_time = 1500ms
 const wave_time = 1s
@@ -61,15 +62,14 @@ pub live lily = @puzzle.lily
 pub live pinholes = @puzzle.pinholes
 
 // A mark or a strike that was saved with no place on the page couldn't be taken back.
-pub live sheet = Sheet.of(
-  @lily,
-  @journal.entry(@id).marks.filter(it => @lily.overlaps(it.upper, it.lower)),
-  @journal.entry(@id).strikes.filter(it => it.is_in_a_side_view(@lily, @pinholes)),
-)
+pub live sheet = Sheet.of(@lily, Work {
+  marks: @journal.entry(@id).marks.filter(it => @lily.overlaps(it.upper, it.lower)),
+  strikes: @journal.entry(@id).strikes.filter(it => it.is_in_a_side_view(@lily, @pinholes)),
+})
 
 pub live pair_count = @lily.pairs().size
 pub live filled_count = filled_on(@sheet)
-pub live is_blank = @sheet.marks.is_empty() and @sheet.strikes.is_empty()
+pub live is_blank = @sheet.work.is_blank()
 pub live is_complete = @filled_count == @pair_count
 pub live is_afloat = @notice is some(:floating | :snagged(_) | :bloomed)
 pub live is_in_bloom = @notice is some(:bloomed)
@@ -97,7 +97,7 @@ pub fn pinhole_at(spot: Spot) -> Size {
 }
 
 pub fn strike_count(pinhole: Size) -> Int {
-  @sheet.strikes.count(strike => strike.spot == @pinholes[pinhole].spot)
+  @sheet.work.strikes.count(strike => strike.spot == @pinholes[pinhole].spot)
 }
 
 fn linked_lily() -> LilyId? {
@@ -135,14 +135,14 @@ task open_link {
   }
 
   if @is_blank {
-    set_work(work_on(linked))
+    set_work(linked.work)
   } else if code != code_for(@id, @pinholes, @sheet) {
     @offered = linked
   }
 }
 
 pub fn accept_offer() {
-  if @offered is some(linked) { write(work_on(linked)) }
+  if @offered is some(linked) { write(linked.work) }
 }
 
 pub fn decline_offer() { @offered = none }
@@ -172,7 +172,7 @@ fn start_afresh() {
 }
 
 pub fn toggle(pair: Pair) {
-  if @sheet.marks.has(pair) { write(work_on(@sheet.without(pair))) } else { ink(pair) }
+  if @sheet.work.marks.has(pair) { write(@sheet.without(pair).work) } else { ink(pair) }
 }
 
 pub fn ink(pair: Pair) {
@@ -186,12 +186,12 @@ pub fn ink(pair: Pair) {
     return
   }
 
-  write(work_on(inked))
+  write(inked.work)
 }
 
 pub fn toggle_strike(strike: Strike) {
-  if @sheet.strikes.has(strike) {
-    write(work_on(@sheet.without_strike(strike)))
+  if @sheet.work.strikes.has(strike) {
+    write(@sheet.without_strike(strike).work)
   } else {
     add_strikes(strike.spot, [strike])
   }
@@ -209,25 +209,23 @@ fn add_strikes(spot: Spot, added: [Strike]) {
   }
 
   // Putting a petal where it's been put already isn't a move.
-  if struck.strikes != @sheet.strikes { write(work_on(struck)) }
+  if struck.work.strikes != @sheet.work.strikes { write(struck.work) }
 }
 
 pub fn clear() { write(Work {}) }
 
 pub fn step_back() {
-  var restored = work_on(@sheet)
+  var restored = copy @sheet.work
   if @history.undo(edit restored) { set_work(restored) }
 }
 
 pub fn step_forward() {
-  var restored = work_on(@sheet)
+  var restored = copy @sheet.work
   if @history.redo(edit restored) { set_work(restored) }
 }
 
-fn work_on(written: Sheet) -> Work { Work { marks: written.marks, strikes: written.strikes } }
-
 fn write(work: Work) {
-  @history.record(work_on(@sheet))
+  @history.record(@sheet.work)
   set_work(work)
 }
 
@@ -275,5 +273,5 @@ pub fn ask_for_hint() {
 
 pub fn follow(lead: Lead) {
   ink(lead.pair)
-  if @sheet.marks.has(lead.pair) { @notice = :explained(lead) }
+  if @sheet.work.marks.has(lead.pair) { @notice = :explained(lead) }
 }

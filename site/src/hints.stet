@@ -3,7 +3,7 @@ import ./deduction { Reading, fits, lies_in }
 import ./lily { Pair, Petal }
 import ./pencil { is_left, true_stack_is_left }
 import ./puzzle { Puzzle, is_stuck }
-import ./sheet { Sheet, are_right }
+import ./sheet { Sheet }
 import ./strikes { Strike }
 
 // A pair that a pinhole settles, and the stacks left there that fit its facts.
@@ -22,7 +22,7 @@ spec fn Lead.is_explained(self, puzzle: Puzzle, sheet: Sheet) -> Bool {
             stack,
             puzzle.lily,
             puzzle.pinholes[@pinhole].spot,
-            sheet.strikes,
+            sheet.work.strikes,
             sheet.order,
           ))
     }
@@ -41,14 +41,18 @@ spec fn Lead.is_helpful(self, puzzle: Puzzle, sheet: Sheet) -> Bool {
 // Mistakes come first, since nothing that's built on one can be trusted.
 pub fn next_hint(puzzle: Puzzle, sheet: Sheet) -> Hint? {
   require sheet.lily == puzzle.lily
-  claim if result is some(:mistake(pair)) { sheet.marks.has(pair) and not puzzle.answer.has(pair) }
-  claim (result is some(:mistake(_))) == any mark in sheet.marks { not puzzle.answer.has(mark) }
+  claim if result is some(:mistake(pair)) {
+    sheet.work.marks.has(pair) and not puzzle.answer.has(pair)
+  }
+
+  claim (result is some(:mistake(_)))
+    == any mark in sheet.work.marks { not puzzle.answer.has(mark) }
   claim if result is some(:wrong_strike(strike)) {
-    sheet.strikes.has(strike) and strike.is_wrong(puzzle.lily, puzzle.answer)
+    sheet.work.strikes.has(strike) and strike.is_wrong(puzzle.lily, puzzle.answer)
   }
 
   claim (result is some(:mistake(_) | :wrong_strike(_)))
-    == not are_right(puzzle.lily, sheet.marks, sheet.strikes, puzzle.answer)
+    == not sheet.work.is_right(puzzle.lily, puzzle.answer)
   claim if result is some(:lead(lead)) {
     lead.is_explained(puzzle, sheet) and lead.is_helpful(puzzle, sheet)
   }
@@ -60,11 +64,11 @@ pub fn next_hint(puzzle: Puzzle, sheet: Sheet) -> Hint? {
     }
   }
 
-  if sheet.marks.first_where(mark => not puzzle.answer.has(mark)) is some(wrong) {
+  if sheet.work.marks.first_where(mark => not puzzle.answer.has(mark)) is some(wrong) {
     return :mistake(wrong)
   }
 
-  if sheet.strikes.first_where(strike => strike.is_wrong(puzzle.lily, puzzle.answer))
+  if sheet.work.strikes.first_where(strike => strike.is_wrong(puzzle.lily, puzzle.answer))
       is some(wrong) {
     return :wrong_strike(wrong)
   }
@@ -86,7 +90,7 @@ pub fn next_hint(puzzle: Puzzle, sheet: Sheet) -> Hint? {
 
 fn lead_at(at: Size, puzzle: Puzzle, sheet: Sheet) -> Lead? {
   proved require at < puzzle.pinholes.size and sheet.lily == puzzle.lily
-  proved require are_right(puzzle.lily, sheet.marks, sheet.strikes, puzzle.answer)
+  proved require sheet.work.is_right(puzzle.lily, puzzle.answer)
   claim if result is some(lead) { lead.is_explained(puzzle, sheet) }
   claim if result is some(lead) { lead.is_helpful(puzzle, sheet) }
   claim if result is none {
@@ -94,9 +98,11 @@ fn lead_at(at: Size, puzzle: Puzzle, sheet: Sheet) -> Lead? {
   }
 
   pinhole = puzzle.pinholes[at]
-  reading = Reading(puzzle.lily, pinhole).without_struck(pinhole.spot, sheet.strikes)
+  reading = Reading(puzzle.lily, pinhole).without_struck(pinhole.spot, sheet.work.strikes)
   spec true_stack = puzzle.answer.stack_at(puzzle.lily, pinhole.spot)
-  proof true_stack_is_left(puzzle.answer, puzzle.lily, pinhole.spot, sheet.strikes, sheet.order)
+  proof true_stack_is_left(
+    puzzle.answer, puzzle.lily, pinhole.spot, sheet.work.strikes, sheet.order,
+  )
   prove reading.stacks.has(true_stack)
   pair = try reading.findings(sheet.order).first()
   prove lies_in(pair, true_stack)

@@ -4,11 +4,12 @@ import ./floating { float }
 import ./plain { agreed_pairs, allowed_stacks, consequences, stacks_left, table_for }
 import ./samples { pair, pairs }
 import ./setter { Level, Number, puzzle_for }
+import ./work { Work }
 
 test "hints alone solve any lily, with no guessing" (level: Level, number: Number, guess: Pair) {
   set_time_limit(120s)
   puzzle = puzzle_for(level, number)
-  var sheet = Sheet.of(puzzle.lily, [guess], [])
+  var sheet = Sheet.of(puzzle.lily, Work { marks: [guess] })
   while next_hint(puzzle, sheet) is some(hint) {
     sheet = match hint {
       :mistake(pair) => sheet.without(pair)
@@ -23,7 +24,7 @@ test "hints alone solve any lily, with no guessing" (level: Level, number: Numbe
 
 test "a hint passes over a thick stack for an easier one" {
   puzzle = puzzle_for(:deep, 1)
-  hint = next_hint(puzzle, Sheet.of(puzzle.lily, [], []))
+  hint = next_hint(puzzle, Sheet.of(puzzle.lily, Work {}))
   expect hint is some(:lead(lead)) and lead.pinhole == 2 and lead.stacks == [[6, 5]]
 }
 
@@ -31,7 +32,7 @@ test "each hint lists its stacks once, and no step has fewer" (level: Level, num
   set_time_limit(120s)
   puzzle = puzzle_for(level, number)
   var marks = List<Pair>()
-  while next_hint(puzzle, Sheet.of(puzzle.lily, marks, [])) is some(:lead(lead)) {
+  while next_hint(puzzle, Sheet.of(puzzle.lily, Work { marks })) is some(:lead(lead)) {
     known = consequences(marks)
     allowed = puzzle.pinholes.map(pinhole => allowed_stacks(puzzle.lily, pinhole, known))
     steps = allowed.filter(stacks => agreed_pairs(stacks).any(pair => not known.has(pair)))
@@ -49,9 +50,12 @@ test "a wrong mark comes before a wrong strike, and that before a pair" {
   // I is on top at pinhole 1, so it's right to strike it only from the bottom.
   right = Strike { spot: puzzle.pinholes[0].spot, layer: 1, petal: 8 }
   wrong = Strike { ..right, layer: 0 }
-  expect next_hint(puzzle, Sheet.of(puzzle.lily, pairs("LA"), [wrong])) == :mistake(pair("LA"))
-  expect next_hint(puzzle, Sheet.of(puzzle.lily, pairs("AL"), [wrong])) == :wrong_strike(wrong)
-  expect next_hint(puzzle, Sheet.of(puzzle.lily, pairs("AL"), [right])) is some(:lead(_))
+  expect next_hint(puzzle, Sheet.of(puzzle.lily, Work { marks: pairs("LA"), strikes: [wrong] }))
+    == :mistake(pair("LA"))
+  expect next_hint(puzzle, Sheet.of(puzzle.lily, Work { marks: pairs("AL"), strikes: [wrong] }))
+    == :wrong_strike(wrong)
+  expect next_hint(puzzle, Sheet.of(puzzle.lily, Work { marks: pairs("AL"), strikes: [right] }))
+    is some(:lead(_))
 }
 
 test "hints take back just the wrong strikes, and reason from the rest to a full table" {
@@ -59,7 +63,7 @@ test "hints take back just the wrong strikes, and reason from the rest to a full
   (level, number) = (each(Level.all), each(1..=8))
   puzzle = puzzle_for(level, number)
   lily = puzzle.lily
-  var rng = random.new(number), sheet = Sheet.of(lily, [], []), right = List<Strike>()
+  var rng = random.new(number), sheet = Sheet.of(lily, Work {}), right = List<Strike>()
   for pinhole in puzzle.pinholes + puzzle.pinholes {
     stack = puzzle.answer.stack_at(lily, pinhole.spot)
     (layer, true_layer) = (rng.below(stack.size), rng.below(stack.size))
@@ -72,9 +76,9 @@ test "hints take back just the wrong strikes, and reason from the rest to a full
     sheet = sheet.without_strike(wrong)
   }
 
-  expect sheet.strikes == right
+  expect sheet.work.strikes == right
   while next_hint(puzzle, sheet) is some(:lead(lead)) {
-    known = table_for(lily, sheet.marks, right) else panic("right work was refused")
+    known = table_for(lily, sheet.work.marks, right) else panic("right work was refused")
     allowed = puzzle.pinholes.map(pinhole => {
       stacks_left(lily, pinhole.spot, right, known).filter(stack => pinhole.allows(lily, stack))
     })

@@ -4,18 +4,17 @@ import json { Json }
 import ./lily { Pair }
 import ./setter { Level, Number }
 import ./strikes { Strike }
+import ./work { Work }
 
 pub data LilyId { level: Level = :gentle, number: Number = 1 }
 
+// One lily as it's saved. Browsers already hold this form, so its Work is two fields here.
 pub data Entry {
   id: LilyId,
   marks: List<Pair> = [],
   strikes: List<Strike> = [],
   has_bloomed: Bool = false,
 }
-
-// All that the player has written about one lily.
-pub data Work { marks: List<Pair> = [], strikes: List<Strike> = [] }
 
 // The lily that was played most recently is last.
 pub data Journal { entries: List<Entry> = [] }

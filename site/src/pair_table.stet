@@ -46,7 +46,7 @@ pub view PairTable() {
 
 view Square(pair: Pair, is_cursor: Bool, on.visit) {
   live relation = relation_for(pair)
-  live is_inked = game.sheet.marks.has(pair) or game.sheet.marks.has(pair.flipped())
+  live is_inked = game.sheet.work.marks.has(pair) or game.sheet.work.marks.has(pair.flipped())
   live is_penciled = @relation != :blank and not @is_inked
 
   <button

@@ -7,6 +7,7 @@ import ./samples { even_lily, named, pair, pairs }
 import ./setter { Level, Number, puzzle_for }
 import ./sheet { Circle, Sheet }
 import ./strikes { strikes_to_put }
+import ./work { Work }
 
 // In `even_lily(2)`, A and L meet in the corner, and B joins them in the next square.
 const corner = Spot { row: 0, column: 0 }
@@ -17,27 +18,32 @@ fn from_top(spot: Spot, letters: Str) -> List<Strike> {
 }
 
 test "a strike that empties its own pinhole names that one, though another's pencil helped" {
-  sheet = Sheet.of(even_lily(2), [], from_top(beside, "BL"))
+  sheet = Sheet.of(even_lily(2), Work { strikes: from_top(beside, "BL") })
   expect sheet.struck(from_top(corner, "A")) fails NoStack { spot: corner }
-  other_way = Sheet.of(even_lily(2), [], from_top(corner, "A"))
+  other_way = Sheet.of(even_lily(2), Work { strikes: from_top(corner, "A") })
   expect other_way.struck(from_top(beside, "BL")) fails NoStack { spot: beside }
 }
 
 test "marks are called a circle only if they make one by themselves" {
-  sheet = Sheet.of(even_lily(2), pairs("AB BK"), from_top(corner, "A"))
+  sheet = Sheet.of(even_lily(2), Work { marks: pairs("AB BK"), strikes: from_top(corner, "A") })
   expect sheet.order.has(pair("LK"))
   expect sheet.inked(pair("KA")) fails Circle { petals: [10, 0, 1, 10] }
   expect sheet.inked(pair("KL")) fails NoStack { spot: corner }
 }
 
 test "saved strikes that leave a pinhole no stack are left out, and the rest are kept" {
-  sheet = Sheet.of(even_lily(2), pairs("CD"), from_top(corner, "AL") + from_top(beside, "B"))
-  expect sheet.marks == pairs("CD") and sheet.strikes == from_top(beside, "B")
+  sheet = Sheet.of(even_lily(2), Work {
+    marks: pairs("CD"),
+    strikes: from_top(corner, "AL") + from_top(beside, "B"),
+  })
+
+  expect sheet.work.marks == pairs("CD") and sheet.work.strikes == from_top(beside, "B")
 }
 
 fn expect_as_plain(sheet: Sheet, puzzle: Puzzle) {
   lily = puzzle.lily
-  known = table_for(lily, sheet.marks, sheet.strikes) else panic("that should have been refused")
+  known = table_for(lily, sheet.work.marks, sheet.work.strikes)
+    else panic("that should have been refused")
   for upper in petals {
     for lower in petals {
       expect sheet.order.is_over(upper, lower) == known.has(Pair { upper, lower })
@@ -45,7 +51,7 @@ fn expect_as_plain(sheet: Sheet, puzzle: Puzzle) {
   }
 
   for pinhole in puzzle.pinholes {
-    stacks = stacks_left(lily, pinhole.spot, sheet.strikes, known)
+    stacks = stacks_left(lily, pinhole.spot, sheet.work.strikes, known)
     fitting = stacks.count(stack => pinhole.allows(lily, stack))
     expect sheet.layers(pinhole.spot) == layers_of(stacks)
     expect (sheet.standing(pinhole) == :broken) == (fitting == 0)
@@ -63,12 +69,13 @@ fn after_random_move(sheet: Sheet, puzzle: Puzzle, edit rng: Rng) -> Sheet {
   strike = Strike { spot, layer: rng.below(pierced.size), petal: pierced[0] }
   mark = Pair { upper: pierced[0], lower: pierced[1] }
   match rng.below(8) {
-    0 if sheet.marks.size > 0 => sheet.without(sheet.marks[rng.below(sheet.marks.size)])
-    1 if sheet.strikes.size > 0 =>
-      sheet.without_strike(sheet.strikes[rng.below(sheet.strikes.size)])
+    0 if sheet.work.marks.size > 0 =>
+      sheet.without(sheet.work.marks[rng.below(sheet.work.marks.size)])
+    1 if sheet.work.strikes.size > 0 =>
+      sheet.without_strike(sheet.work.strikes[rng.below(sheet.work.strikes.size)])
     2 | 3 => sheet.inked(mark) catch refusal {
-      marks = sheet.marks.filter(it => it != mark.flipped()) + [mark]
-      expect table_for(lily, marks, sheet.strikes) is none
+      marks = sheet.work.marks.filter(it => it != mark.flipped()) + [mark]
+      expect table_for(lily, marks, sheet.work.strikes) is none
       expect (refusal is Circle(_)) == consequences(marks).has(mark.flipped())
       sheet
     }
@@ -80,8 +87,8 @@ fn after_random_move(sheet: Sheet, puzzle: Puzzle, edit rng: Rng) -> Sheet {
       }
 
       sheet.struck(added) catch stuck {
-        expect table_for(lily, sheet.marks, sheet.strikes + added) is none
-        expect (sheet.strikes + added).any(it => it.spot == stuck.spot)
+        expect table_for(lily, sheet.work.marks, sheet.work.strikes + added) is none
+        expect (sheet.work.strikes + added).any(it => it.spot == stuck.spot)
         sheet
       }
     }
@@ -92,14 +99,14 @@ test "any moves give the plain version's pencil, layers, ticks and refusals, in 
   set_time_limit(120s)
   (level, number) = (each(Level.all), each(1..=8))
   puzzle = puzzle_for(level, number)
-  var rng = random.new(number), sheet = Sheet.of(puzzle.lily, [], [])
+  var rng = random.new(number), sheet = Sheet.of(puzzle.lily, Work {})
   for _ in 0..40 {
     sheet = after_random_move(sheet, puzzle, edit rng)
     expect_as_plain(sheet, puzzle)
 
-    var marks = copy sheet.marks, strikes = copy sheet.strikes
+    var marks = copy sheet.work.marks, strikes = copy sheet.work.strikes
     rng.shuffle(edit marks)
     rng.shuffle(edit strikes)
-    expect Sheet.of(puzzle.lily, marks, strikes).order == sheet.order
+    expect Sheet.of(puzzle.lily, Work { marks, strikes }).order == sheet.order
   }
 }

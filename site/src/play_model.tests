@@ -17,6 +17,7 @@ import ./setter { Level, puzzle_for }
 import ./sheet { Sheet }
 import ./strikes { Strike }
 import ./wording { layer_name }
+import ./work { Work }
 
 with test_tabs
 
@@ -129,7 +130,8 @@ fn Model.follow_hint(edit self, tab: BrowserTab) {
       "Look again at pinhole {@chosen + 1}. You’ve struck {spelled([wrong.petal])} from the {layer} layer,"
     )
     expect @press_petal(tab, wrong, false)
-  } else if next_hint(@puzzle, Sheet.of(@puzzle.lily, @marks, @strikes)) is some(:lead(lead)) {
+  } else if next_hint(@puzzle, Sheet.of(@puzzle.lily, Work { marks: @marks, strikes: @strikes }))
+      is some(:lead(lead)) {
     tab.click("Show me how")
     @chosen = lead.pinhole
     @write(@marks + [lead.pair], @strikes)

@@ -2,7 +2,7 @@ import ./lily { Spot }
 import ./plain { allowed_stacks, consequences, pairs_in, stacks_of }
 import ./samples { even_lily, named, pair, pairs, spelled }
 
-fn marked(marks: Str) -> Sheet { Sheet.of(even_lily(2), pairs(marks), []) }
+fn marked(marks: Str) -> Sheet { Sheet.of(even_lily(2), Work { marks: pairs(marks) }) }
 
 test "a mark that would close a circle is refused, with the shortest circle" {
   sheet = marked("AB BC CD AC")
@@ -15,7 +15,7 @@ test "the shortest circle is named, whichever way round was marked first" {
 }
 
 test "a mark can be turned over, unless the others still hold it" {
-  expect marked("AB BC").inked(pair("BA")).marks == pairs("BC BA")
+  expect marked("AB BC").inked(pair("BA")).work.marks == pairs("BC BA")
   expect marked("AB BC AC").inked(pair("CA")) fails Circle { .. }
 }
 
@@ -25,11 +25,11 @@ test "erasing a mark erases what was penciled from it" {
 }
 
 test "a pair is filled in just when a chain of marks leads to it" (marks: List<Pair>, asked: Pair) {
-  sheet = Sheet.of(even_lily(2), marks, [])
+  sheet = Sheet.of(even_lily(2), Work { marks })
   chain = sheet.chain(asked)
   expect sheet.order.has(asked) == (chain.size >= 2)
   for at in 1..chain.size {
-    expect sheet.marks.has(Pair { upper: chain[at - 1], lower: chain[at] })
+    expect sheet.work.marks.has(Pair { upper: chain[at - 1], lower: chain[at] })
   }
 }
 
@@ -61,8 +61,8 @@ test "the side view and the tick are right for every table of four petals" {
   pierced = named("ABKL")
   var standings = Set<Standing>()
   for marks in tables_of(pierced) {
-    sheet = Sheet.of(lily, marks, [])
-    known = consequences(sheet.marks)
+    sheet = Sheet.of(lily, Work { marks })
+    known = consequences(sheet.work.marks)
     stacks = stacks_of(pierced, known)
     expect sheet.layers(pinhole.spot)
       == List.filled_by(4, at => pierced.filter(petal => stacks.any(stack => stack[at] == petal)))

@@ -26,7 +26,7 @@ live possible = game.sheet.layers(attention.pinhole.spot)
 live shown: List<List<Petal>> = List.filled_by(
   @possible.size,
   at => attention.stack.filter(petal => {
-    @possible[at].has(petal) or game.sheet.strikes.has(place_of(at, petal))
+    @possible[at].has(petal) or game.sheet.work.strikes.has(place_of(at, petal))
   }),
 )
 
@@ -115,7 +115,7 @@ view Layers() {
 
 // A petal in a layer. `place` is the strike that would rule it out.
 view Candidate(place: Strike) {
-  live is_struck = game.sheet.strikes.has(place)
+  live is_struck = game.sheet.work.strikes.has(place)
 
   <button
     id="layer-{place.layer}-{place.petal}"

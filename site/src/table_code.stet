@@ -12,6 +12,7 @@ import ./lily { Lily, Pair, Petal, Spot }
 import ./pencil { stays_worked_out }
 import ./sheet { Sheet, same_work_same_table }
 import ./strikes { Strike }
+import ./work { Work }
 
 // Somewhere on the page that the player can write.
 type Place = mark(Pair) | strike(Strike)
@@ -54,8 +55,8 @@ fn places_at(spot: Spot, pierced: [Petal]) -> List<Place> {
 
 fn Place.is_written_on(self, sheet: Sheet) -> Bool {
   match self {
-    :mark(pair) => sheet.marks.has(pair)
-    :strike(strike) => sheet.strikes.has(strike)
+    :mark(pair) => sheet.work.marks.has(pair)
+    :strike(strike) => sheet.work.strikes.has(strike)
   }
 }
 
@@ -96,20 +97,19 @@ pub fn sheet_from(code: Str, id: LilyId, lily: Lily, pinholes: [Pinhole]) -> She
       and code_for(id, pinholes, opened) == code
   }
 
-  (marks, strikes) = written_in(try codec.from_hex(code), lily, pinholes)
-  sheet = Sheet.of(lily, marks, strikes)
+  sheet = Sheet.of(lily, written_in(try codec.from_hex(code), lily, pinholes))
 
   // Writing it again checks the length and the checksum, and that the sheet left nothing out.
   if code_for(id, pinholes, sheet) == code { sheet } else { none }
 }
 
-fn written_in(bytes: [u8], lily: Lily, pinholes: [Pinhole]) -> (List<Pair>, List<Strike>) {
-  claim every mark in result.0 { lily.overlaps(mark.upper, mark.lower) }
-  claim every strike in result.1 { strike.is_in_a_side_view(lily, pinholes) }
+fn written_in(bytes: [u8], lily: Lily, pinholes: [Pinhole]) -> Work {
+  claim every mark in result.marks { lily.overlaps(mark.upper, mark.lower) }
+  claim every strike in result.strikes { strike.is_in_a_side_view(lily, pinholes) }
   claim every sent: Sheet {
     if sent.lily == lily and is_on_the_page(sent, pinholes) and are_bits_of(bytes, sent, pinholes) {
-      (every mark: Pair { result.0.has(mark) == sent.marks.has(mark) })
-        and every strike: Strike { result.1.has(strike) == sent.strikes.has(strike) }
+      (every mark: Pair { result.marks.has(mark) == sent.work.marks.has(mark) })
+        and every strike: Strike { result.strikes.has(strike) == sent.work.strikes.has(strike) }
     }
   }
 
@@ -131,19 +131,19 @@ fn written_in(bytes: [u8], lily: Lily, pinholes: [Pinhole]) -> (List<Pair>, List
     }
   }
 
-  (marks, strikes)
+  Work { marks, strikes }
 }
 
 // Whether each mark has a square, and each strike is in a side view.
 spec fn is_on_the_page(sheet: Sheet, pinholes: [Pinhole]) -> Bool {
-  sheet.marks.all(mark => sheet.lily.overlaps(mark.upper, mark.lower))
-    and sheet.strikes.all(strike => strike.is_in_a_side_view(sheet.lily, pinholes))
+  sheet.work.marks.all(mark => sheet.lily.overlaps(mark.upper, mark.lower))
+    and sheet.work.strikes.all(strike => strike.is_in_a_side_view(sheet.lily, pinholes))
 }
 
 spec fn have_same_work(a: Sheet, b: Sheet) -> Bool {
   a.lily == b.lily
-    and (every mark: Pair { a.marks.has(mark) == b.marks.has(mark) })
-    and every strike: Strike { a.strikes.has(strike) == b.strikes.has(strike) }
+    and (every mark: Pair { a.work.marks.has(mark) == b.work.marks.has(mark) })
+    and every strike: Strike { a.work.strikes.has(strike) == b.work.strikes.has(strike) }
 }
 
 // A code tells which marks and strikes there are and nothing more, not even their order.
@@ -161,16 +161,16 @@ pub proof fn opens_as_sent(id: LilyId, pinholes: [Pinhole], sent: Sheet) {
 
   if codec.from_hex(code_for(id, pinholes, sent)) is some(bytes) {
     prove are_bits_of(bytes, sent, pinholes)
-    (marks, strikes) = written_in(bytes, sent.lily, pinholes)
+    work = written_in(bytes, sent.lily, pinholes)
 
     // The bits give back the same work, though perhaps in another order.
-    prove every mark: Pair { marks.has(mark) == sent.marks.has(mark) }
-      and every strike: Strike { strikes.has(strike) == sent.strikes.has(strike) }
+    prove every mark: Pair { work.marks.has(mark) == sent.work.marks.has(mark) }
+      and every strike: Strike { work.strikes.has(strike) == sent.work.strikes.has(strike) }
 
     // The table that was sent allows all of it, so the new sheet leaves nothing out.
-    stays_worked_out(sent.order, sent.lily, sent.strikes, strikes)
-    prove marks.all(mark => sent.order.has(mark))
-    sheet = Sheet.of(sent.lily, marks, strikes)
+    stays_worked_out(sent.order, sent.lily, sent.work.strikes, work.strikes)
+    prove work.marks.all(mark => sent.order.has(mark))
+    sheet = Sheet.of(sent.lily, work)
     same_work_same_code(id, pinholes, sheet, sent)
     same_work_same_table(sheet, sent)
   }

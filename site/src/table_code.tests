@@ -10,7 +10,10 @@ const first_lily = LilyId { level: :gentle, number: 1 }
 
 // I over J and D over C, with G put in the top layer of pinhole 4.
 fn sample(puzzle: Puzzle) -> Sheet {
-  Sheet.of(puzzle.lily, pairs("IJ DC"), strikes_to_put(puzzle.lily, puzzle.pinholes[3].spot, 0, 6))
+  Sheet.of(puzzle.lily, Work {
+    marks: pairs("IJ DC"),
+    strikes: strikes_to_put(puzzle.lily, puzzle.pinholes[3].spot, 0, 6),
+  })
 }
 
 fn can_read(code: Str, id: LilyId, puzzle: Puzzle) -> Bool {
@@ -25,7 +28,7 @@ test "the code for a table stays the same" {
 
 test "any table is read back as it was, right or wrong" (level: Level, number: Number, seed: u16) {
   (id, puzzle) = (LilyId { level, number }, puzzle_for(level, number))
-  var rng = random.new(seed), sheet = Sheet.of(puzzle.lily, [], [])
+  var rng = random.new(seed), sheet = Sheet.of(puzzle.lily, Work {})
   for _ in 0..rng.below(120) {
     spot = puzzle.pinholes[rng.below(puzzle.pinholes.size)].spot
     var pierced = puzzle.lily.petals_at(spot)
@@ -41,8 +44,8 @@ test "any table is read back as it was, right or wrong" (level: Level, number: N
 
   code = code_for(id, puzzle.pinholes, sheet)
   opened = sheet_from(code, id, puzzle.lily, puzzle.pinholes) else panic("it couldn't be read")
-  expect Set.of(opened.marks) == Set.of(sheet.marks) and opened.order == sheet.order
-  expect Set.of(opened.strikes) == Set.of(sheet.strikes)
+  expect Set.of(opened.work.marks) == Set.of(sheet.work.marks) and opened.order == sheet.order
+  expect Set.of(opened.work.strikes) == Set.of(sheet.work.strikes)
 }
 
 test "a code that's been cut short, added to or changed can't be read" {
@@ -84,5 +87,5 @@ test "a table that the page would refuse can't be read, though its checksum is r
 // No lily has more places than one with every petal at full reach, and a pinhole in every square.
 test "the longest code leaves plenty of room for the site's address" {
   everywhere = spots.map(spot => Pinhole { spot, facts: [] })
-  expect code_for(first_lily, everywhere, Sheet.of(even_lily(3), [], [])).size == 138
+  expect code_for(first_lily, everywhere, Sheet.of(even_lily(3), Work {})).size == 138
 }
