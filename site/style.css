@@ -6,6 +6,8 @@
   --ink: #17353a;
   --rule: #ddd3bf;
   --sheet: #fffcf5;
+  --pale-red: #f9dcd3;
+  --dark-red: #7a2412;
   --font-heading: "Iowan Old Style", Palatino, Georgia, "Liberation Serif", serif;
 }
 
@@ -60,17 +62,8 @@ h2 { font-family: var(--font-heading); font-size: 1.3rem; font-weight: 600 }
 .help h2 { outline: none }
 .help li, .help h2 + p, .help ol + p { margin-block-start: 0.6rem }
 
-/* A refusal stays on the screen, even if its own place is further down, and over all but toasts. */
-.refusal { position: sticky; bottom: 0; z-index: 2 }
-
 @media (width < 66rem) {
   main { grid-template-columns: repeat(2, minmax(0, 1fr)) }
-
-  /* Toasts have no column to themselves here, so they take the top of the screen, and a refusal
-     takes the foot. The side view keeps its height meanwhile, so that the table doesn't move. */
-  .toasts { --toasts-inset: 1rem 1rem auto auto }
-  main:has(.toast) .refusal { position: fixed; inset-inline: 0.75rem }
-  main:has(.toast) .side-view:has(.refusal)::after { content: ""; height: var(--caption-height) }
 }
 
 @media (width < 44rem) {
@@ -79,4 +72,18 @@ h2 { font-family: var(--font-heading); font-size: 1.3rem; font-weight: 600 }
   .masthead hgroup { flex: 1 1 60% }
   .masthead h1 { font-size: 1.35rem }
   .masthead > div { order: 1 }
+}
+
+/* Refusals. A refused mark is in the note, and a refused strike is in the side view's caption too.
+   Either stays on the screen, even if its own place is further down, and over all but toasts. */
+.refusal { position: sticky; bottom: 0; z-index: 2; background: var(--pale-red); color: var(--dark-red) }
+.note.refusal { min-height: 0 }
+.caption.refusal { border-radius: 0.6rem; box-shadow: 0 0 0 1px }
+
+@media (width < 66rem) {
+  /* Toasts have no column to themselves here, so they take the top of the screen, and a refusal
+     takes the foot. The side view keeps its height meanwhile, so that the table doesn't move. */
+  .toasts { --toasts-inset: 1rem 1rem auto auto }
+  main:has(.toast) .refusal { position: fixed; inset-inline: 0.75rem }
+  main:has(.toast) .side-view:has(.refusal)::after { content: ""; height: var(--caption-height) }
 }

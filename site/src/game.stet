@@ -9,6 +9,7 @@ import ./hints { Hint, Lead, next_hint }
 import ./journal { Entry, Journal, LilyId }
 import ./lily { Pair, Petal, Spot, petal_count }
 import ./pencil { NoStack }
+import ./refusal { Reason, Refusal }
 import ./setter { Level, Number, puzzle_for }
 import ./sheet { Circle, Sheet }
 import ./strikes { Strike, strikes_to_put }
@@ -20,9 +21,7 @@ const wave_time = 1s
 
 // What the page has to say about the player's last move.
 pub type Notice =
-  | refused(Circle)
-  | mark_refused(NoStack)
-  | strike_refused(NoStack, tried_at: Spot)
+  | refused(Refusal)
   | hinted(Hint)
   | explained(Lead)
   | nothing_to_hint
@@ -176,14 +175,13 @@ pub fn toggle(pair: Pair) {
 }
 
 pub fn ink(pair: Pair) {
-  inked = @sheet.inked(pair) catch refusal {
-    fold_up()
-    @notice = match refusal {
-      Circle(circle) => :refused(circle)
-      NoStack(stuck) => :mark_refused(stuck)
+  inked = @sheet.inked(pair) catch failure {
+    reason: Reason = match failure {
+      Circle(circle) => :circle(circle)
+      NoStack(stuck) => :no_stack(stuck)
     }
 
-    return
+    return refuse(Refusal { attempt: :mark, reason })
   }
 
   write(inked.work)
@@ -203,13 +201,16 @@ pub fn put(spot: Spot, layer: Size, petal: Petal) {
 
 fn add_strikes(spot: Spot, added: [Strike]) {
   struck = @sheet.struck(added) catch stuck {
-    fold_up()
-    @notice = :strike_refused(stuck, spot)
-    return
+    return refuse(Refusal { attempt: :strike(spot), reason: :no_stack(stuck) })
   }
 
   // Putting a petal where it's been put already isn't a move.
   if struck.work.strikes != @sheet.work.strikes { write(struck.work) }
+}
+
+fn refuse(refused: Refusal) {
+  fold_up()
+  @notice = :refused(refused)
 }
 
 pub fn clear() { write(Work {}) }

@@ -27,7 +27,7 @@ li { display: grid; margin: 0 }
 .chips { display: flex; gap: 2px }
 .verdict { display: grid }
 .met .verdict { color: #23784d }
-.pinhole.broken { background: #f9dcd3; color: #7a2412 }
+.pinhole.broken { background: var(--pale-red); color: var(--dark-red) }
 
 @media (width < 66rem) {
   .pinholes { grid-column: 1 / -1 }

@@ -1,8 +1,7 @@
 .side-view { --caption-height: 2.9rem; display: flex; flex-direction: column; gap: 0.2rem; padding: 0.4rem 0.5rem; border: 1px solid var(--rule); border-radius: 0.9rem; background: var(--sheet) }
 .side-view header { display: grid; grid-template-columns: auto 1fr auto; align-items: center; min-height: 2.8rem; line-height: 1.3; text-align: center }
 .caption { display: grid; place-items: center; min-height: var(--caption-height); padding: 0.2rem 0.5rem; text-align: center }
-.refusal { border-radius: 0.6rem; background: #f9dcd3; color: #7a2412; box-shadow: 0 0 0 1px }
-.side-view.broken { background: #f9dcd3; color: #7a2412 }
+.side-view.broken { background: var(--pale-red); color: var(--dark-red) }
 
 .tools { justify-content: center; margin-block-end: 0.2rem }
 
@@ -16,7 +15,7 @@
 .candidate:hover { background: #17353a1a }
 .candidate > span { display: grid }
 .candidate.struck > span { opacity: 0.65 }
-.candidate.struck::after { content: ""; position: absolute; width: 2.1rem; border-top: 2px solid #7a2412; rotate: -40deg }
+.candidate.struck::after { content: ""; position: absolute; width: 2.1rem; border-top: 2px solid var(--dark-red); rotate: -40deg }
 
 @media (width < 44rem), (pointer: coarse) {
   .layer { grid-template-columns: 3.2rem 1fr }

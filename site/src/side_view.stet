@@ -7,7 +7,7 @@ import ./game
 import ./lily { Petal, letter }
 import ./pinholes { Facts }
 import ./strikes { Strike }
-import ./wording { layer_name, no_stack }
+import ./wording { layer_name }
 
 // What pressing a petal does, unless it's struck.
 table Tool | title: Str {
@@ -55,9 +55,9 @@ pub view SideView() {
     <ToolChoice/>
     <Layers/>
     // The note says this too, and announces it, but may be out of sight from here.
-    if game.notice is some(:strike_refused(stuck, tried_at))
-        and tried_at == attention.pinhole.spot {
-      <small class="caption refusal">{no_stack(game.pinhole_at(stuck.spot))}</small>
+    if game.notice is some(:refused(refused))
+        and refused.attempt == :strike(attention.pinhole.spot) {
+      <small class="caption refusal">{refused.words()}</small>
     } else {
       <small class="muted caption">
         if @is_broken and @has_strikes {

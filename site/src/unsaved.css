@@ -4,7 +4,7 @@
   inset: 0 0 auto;
   z-index: 1;
   padding: 0.1rem 0.5rem;
-  background: #7a2412;
+  background: var(--dark-red);
   color: white;
   font-size: 0.8rem;
   line-height: 1.2;

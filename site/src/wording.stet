@@ -1,9 +1,6 @@
 // Puts facts and petals into words.
 import ./facts { Fact }
-import ./hints { Lead }
 import ./lily { Color, Petal, letter }
-
-const max_stacks_shown = 6
 
 pub fn layer_name(at: Size, layer_count: Size) -> Text {
   match at {
@@ -44,23 +41,3 @@ pub fn listed(petals: [Petal]) -> Text {
 }
 
 pub fn chained(petals: [Petal]) -> Text { petals.map(petal => "{letter(petal)}").join(" over ") }
-
-pub fn no_stack(pinhole: Size) -> Text {
-  "That would leave no way to stack pinhole {pinhole + 1}. Take back a strike or a mark first."
-}
-
-pub fn reasoning(lead: Lead, has_strikes: Bool) -> Text {
-  shown_count = min(lead.stacks.size, max_stacks_shown)
-  stacks =
-    lead.stacks[..shown_count].map(stack => stack.map(it => "{letter(it)}").join("")).join(", ")
-  more = if lead.stacks.size > shown_count {
-    " and {lead.stacks.size - shown_count} more"
-  } else {
-    ""
-  }
-
-  yours = if has_strikes { ", its strikes and your table" } else { " and your table" }
-  opening = "From the top down, pinhole {lead.pinhole + 1}{yours} allow only {stacks}{more}."
-  outcome = "{letter(lead.pair.upper)} lies over {letter(lead.pair.lower)}."
-  if lead.stacks.size == 1 { "{opening} So {outcome}" } else { "{opening} In each, {outcome}" }
-}

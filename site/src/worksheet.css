@@ -4,5 +4,4 @@
 .tools { column-gap: 0.1rem }
 
 .note { min-height: 5.4rem; padding: 0.7rem 0.9rem; border-radius: 0.75rem; background: #ede5d3; font-size: 0.9rem }
-.note.trouble { background: #f9dcd3; color: #7a2412 }
-.note.refusal { min-height: 0 }
+.note.trouble { background: var(--pale-red); color: var(--dark-red) }

@@ -4,15 +4,13 @@ import icons { Icon }
 import ./attention
 import ./copy_link { CopyLink }
 import ./game
-import ./hints { Hint }
+import ./hint_note { Explanation, HintNote, NothingToHint }
 import ./lily { letter }
 import ./pair_table { PairTable }
 import ./picker
-import ./wording { chained, layer_name, listed, no_stack, reasoning }
+import ./wording { listed }
 
 pub view Worksheet() {
-  live is_mark_refused = game.notice is some(:refused(_) | :mark_refused(_))
-
   <section class="worksheet" aria-label="Your table">
     <header class="row">
       <h2>"Which lies over which?"</h2>
@@ -62,14 +60,7 @@ pub view Worksheet() {
         }
       </div>
     </div>
-    <div
-      class="note"
-      class.trouble={@is_mark_refused or game.notice is some(:strike_refused(_, _) | :snagged(_))}
-      class.refusal={@is_mark_refused}
-      role="status"
-    >
-      <Note/>
-    </div>
+    <Note/>
   </section>
 }
 
@@ -98,16 +89,23 @@ view FloatButton() {
 }
 
 view Note() {
+  // Only a refused mark keeps the note on the screen, since the side view repeats a refused strike.
+  <div
+    class="note"
+    class.trouble={game.notice is some(:refused(_) | :snagged(_))}
+    class.refusal={game.notice is some(:refused(refused)) and refused.attempt == :mark}
+    role="status"
+  >
+    <NoteWords/>
+  </div>
+}
+
+view NoteWords() {
   match game.notice {
-    some(:refused(circle)) => <p>
-      "That would make a circle: {chained(circle.petals)}. Erase one of those marks first."
-    </p>
-    some(:mark_refused(stuck) | :strike_refused(stuck, _)) => <p>
-      {no_stack(game.pinhole_at(stuck.spot))}
-    </p>
+    some(:refused(refused)) => <p>{refused.words()}</p>
     some(:hinted(hint)) => <HintNote hint={hint}/>
-    some(:explained(lead)) => <p>{reasoning(lead, game.strike_count(lead.pinhole) > 0)}</p>
-    some(:nothing_to_hint) => <p>"There’s nothing left to find. Float the lily!"</p>
+    some(:explained(lead)) => <Explanation lead={lead}/>
+    some(:nothing_to_hint) => <NothingToHint/>
     some(:floating) => <p>"The paper is taking up water…"</p>
     some(:snagged(pair)) => <p>
       <b>"{letter(pair.lower)} tried to rise, but it’s caught under {letter(pair.upper)}."</b>
@@ -121,28 +119,6 @@ view Note() {
     none => <p>
       "Press a square when its row’s petal lies over (▲) its column’s. Press again to erase. Whatever follows from your marks and strikes is penciled in for you."
     </p>
-  }
-}
-
-// A hint first says where to look, and gives the answer only if it's asked to.
-view HintNote(hint: Hint) {
-  match hint {
-    :mistake(pair) => <p>
-      "Look again at {chained([pair.upper, pair.lower])}. That mark is wrong."
-    </p>
-    :wrong_strike(strike) => {
-      layer = layer_name(strike.layer, game.lily.petals_at(strike.spot).size)
-      <p>
-        "Look again at pinhole {game.pinhole_at(strike.spot) + 1}. You’ve struck {letter(strike.petal)} from the {layer} layer, and that strike is wrong."
-      </p>
-    }
-    :lead(lead) => {
-      given = if game.strike_count(lead.pinhole) > 0 { "its strikes and " } else { "" }
-      <p>
-        "Pinhole {lead.pinhole + 1} settles {listed([lead.pair.upper, lead.pair.lower].sorted())}, given {given}what’s in your table. "
-        <button class="link" on.click={game.follow(lead)}>"Show me how"</button>
-      </p>
-    }
   }
 }
 

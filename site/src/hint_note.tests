@@ -2,6 +2,7 @@
 import test_tabs { open_tab }
 
 import ./playing { choose_pinhole, mark, solution, strike, text_of }
+import ./samples { named, pair }
 
 with test_tabs
 
@@ -57,4 +58,22 @@ test "a hint says when it rests on strikes" {
   tab.click("Show me how")
   expect text_of(tab, ".note p")
     == "From the top down, pinhole 4, its strikes and your table allow only GFE. So G lies over F."
+}
+
+test "an explanation counts the stacks that it has no room for" {
+  lead = Lead { pinhole: 2, pair: pair("BA"), stacks: List.filled(8, named("BA")) }
+  expect reasoning(lead, false)
+    .ends_with("only BA, BA, BA, BA, BA, BA and 2 more. In each, B lies over A.")
+}
+
+test "an explanation with two stacks says that the pair is in each" {
+  lead = Lead { pinhole: 6, pair: pair("KA"), stacks: [named("KAL"), named("KLA")] }
+  expect reasoning(lead, false)
+    == "From the top down, pinhole 7 and your table allow only KAL, KLA. In each, K lies over A."
+}
+
+test "an explanation says so if it rests on strikes" {
+  lead = Lead { pinhole: 6, pair: pair("AL"), stacks: [named("KAL")] }
+  expect reasoning(lead, true)
+    == "From the top down, pinhole 7, its strikes and your table allow only KAL. So A lies over L."
 }
