@@ -5,7 +5,7 @@ import router
 import widgets/dialog
 import widgets/toasts
 
-import ./game
+import ./links
 
 // A test can't make the browser's own clipboard refuse, so it stands in for this.
 pub port Copier {
@@ -26,7 +26,7 @@ pub view CopyLink() {
   action copy_link() {
     skip if running
 
-    link = "{window.origin}{router.url.cut('?').0}{game.link_query()}"
+    link = "{window.origin}{router.url.cut('?').0}{links.own_query()}"
     if await Copier.write(link) is :copied {
       toasts.show("Link copied.", kind: :success)
     } else {

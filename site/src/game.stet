@@ -1,19 +1,18 @@
 // The lily that's being played, and what the player has done to it.
-import router
 import storage
 import extra/undo
-import widgets/toasts
 
+import ./address
 import ./floating { float }
 import ./hints { Hint, Lead, next_hint }
 import ./journal { Entry, Journal, LilyId }
 import ./lily { Pair, Petal, Spot, petal_count }
+import ./links
 import ./pencil { NoStack }
 import ./refusal { Reason, Refusal }
-import ./setter { Level, Number, puzzle_for }
+import ./setter { puzzle_for }
 import ./sheet { Circle, Sheet }
 import ./strikes { Strike, strikes_to_put }
-import ./table_code { code_for, sheet_from }
 import ./work { Work }
 
 const soaking_time = 1500ms
@@ -35,19 +34,9 @@ pub live has_save_failed = @saved.has_failed
 // Whether the latest move was left out, because another tab had changed the table first.
 pub var is_move_dropped = false
 
-pub var id = linked_lily() else @saved.value.latest()
+pub var id = if address.on_arrival is :lily(linked, _) { linked } else { @saved.value.latest() }
 
-// This is kept for `open_link`, since the address soon loses it.
-var linked_table = router.query("table")
-
-// An address with none of these parts isn't a link to a lily at all.
-var is_link_to_no_lily =
-  linked_lily() is none and ["level", "lily", "table"].any(part => router.query(part) is not none)
-
-// A link's table, while the player is being asked whether it should replace theirs.
-pub var offered: Sheet? = none
-
-// The saved marks and strikes that Undo, the note, the float and the offer are about.
+// The saved marks and strikes that Undo, the note, the float and a link's question are about.
 var seen_work = @saved.value.entry(@id).work()
 pub var history = undo.History<Work>.new()
 pub var notice: Notice? = none
@@ -99,53 +88,6 @@ pub fn strike_count(pinhole: Size) -> Int {
   @sheet.work.strikes.count(strike => strike.spot == @pinholes[pinhole].spot)
 }
 
-fn linked_lily() -> LilyId? {
-  level = try Level.from_name(try router.query("level"))
-  number = try (try router.query("lily")).to_int()
-  LilyId { level, number: try Number.of(number) }
-}
-
-// The address always names the lily, so that it can be sent to a friend. It doesn't keep a link's
-// table, or reloading would undo the moves made since.
-task keep_address {
-  restart on @id
-
-  router.replace(plain_query())
-}
-
-fn plain_query() -> Href { "?level={@id.level.name}&lily={@id.number}" }
-
-// The part of a link that names this lily, and the table as it stands.
-pub fn link_query() -> Text {
-  table_part = if @is_blank { "" } else { "&table={code_for(@id, @pinholes, @sheet)}" }
-  "{plain_query()}{table_part}"
-}
-
-task open_link {
-  if @is_link_to_no_lily {
-    toasts.show("That link names no lily.", kind: :warning, duration: 0s)
-    return
-  }
-
-  code = @linked_table else return
-  linked = sheet_from(code, @id, @lily, @pinholes) else {
-    toasts.show("The table in that link couldn’t be read.", kind: :warning, duration: 0s)
-    return
-  }
-
-  if @is_blank {
-    set_work(linked.work)
-  } else if code != code_for(@id, @pinholes, @sheet) {
-    @offered = linked
-  }
-}
-
-pub fn accept_offer() {
-  if @offered is some(linked) { write(linked.work) }
-}
-
-pub fn decline_offer() { @offered = none }
-
 pub fn open(chosen: LilyId) {
   // The lily that's being left isn't in the journal yet if a link opened it.
   left = replace(edit @id, chosen)
@@ -166,12 +108,12 @@ fn catch_up() {
 fn start_afresh() {
   @seen_work = @journal.entry(@id).work()
   @history.clear()
-  @offered = none
+  links.drop_question()
   fold_up()
 }
 
 pub fn toggle(pair: Pair) {
-  if @sheet.work.marks.has(pair) { write(@sheet.without(pair).work) } else { ink(pair) }
+  if @sheet.work.marks.has(pair) { write_with_undo(@sheet.without(pair).work) } else { ink(pair) }
 }
 
 pub fn ink(pair: Pair) {
@@ -184,12 +126,12 @@ pub fn ink(pair: Pair) {
     return refuse(Refusal { attempt: :mark, reason })
   }
 
-  write(inked.work)
+  write_with_undo(inked.work)
 }
 
 pub fn toggle_strike(strike: Strike) {
   if @sheet.work.strikes.has(strike) {
-    write(@sheet.without_strike(strike).work)
+    write_with_undo(@sheet.without_strike(strike).work)
   } else {
     add_strikes(strike.spot, [strike])
   }
@@ -205,7 +147,7 @@ fn add_strikes(spot: Spot, added: [Strike]) {
   }
 
   // Putting a petal where it's been put already isn't a move.
-  if struck.work.strikes != @sheet.work.strikes { write(struck.work) }
+  if struck.work.strikes != @sheet.work.strikes { write_with_undo(struck.work) }
 }
 
 fn refuse(refused: Refusal) {
@@ -213,29 +155,29 @@ fn refuse(refused: Refusal) {
   @notice = :refused(refused)
 }
 
-pub fn clear() { write(Work {}) }
+pub fn clear() { write_with_undo(Work {}) }
 
 pub fn step_back() {
   var restored = copy @sheet.work
-  if @history.undo(edit restored) { set_work(restored) }
+  if @history.undo(edit restored) { write_without_undo(restored) }
 }
 
 pub fn step_forward() {
   var restored = copy @sheet.work
-  if @history.redo(edit restored) { set_work(restored) }
+  if @history.redo(edit restored) { write_without_undo(restored) }
 }
 
-fn write(work: Work) {
+pub fn write_with_undo(work: Work) {
   @history.record(@sheet.work)
-  set_work(work)
+  write_without_undo(work)
 }
 
-fn set_work(work: Work) {
+pub fn write_without_undo(work: Work) {
   (current, seen) = (@id, @seen_work)
   @saved.change(it => it.replace_work(current, seen, work))
   @seen_work = @journal.entry(@id).work()
   @is_move_dropped = @seen_work != work
-  @offered = none
+  links.drop_question()
   fold_up()
 }
 

@@ -15,7 +15,7 @@ type Table = Set<Text>
 data Visit {
   tab: BrowserTab,
   is_at_another_lily: Bool = false,
-  offered: Table? = none,
+  question: Table? = none,
   past: List<Table> = [],
 }
 
@@ -53,7 +53,7 @@ fn link_to(table: Table, name: Str) -> Text {
 fn Model.save(edit self, by: Size, table: Table) {
   @saved = table
   for at in 0..@visits.size {
-    @visits[at].offered = none
+    @visits[at].question = none
     if at != by { @visits[at].past = [] }
   }
 }
@@ -73,13 +73,13 @@ fn Model.open_link(edit self, at: Size, link: Str, table: Table) -> Step {
   }
 
   if @saved == table { return :linked_to_same }
-  @visits[at].offered = table
+  @visits[at].question = table
   :asked
 }
 
 fn Model.step_at_random(edit self, links: [(Text, Table)], edit rng: Rng) -> Step {
   at = rng.below(@visits.size)
-  Visit { tab, is_at_another_lily, offered, past } = copy @visits[at]
+  Visit { tab, is_at_another_lily, question, past } = copy @visits[at]
   match rng.below(14) {
     roll if roll == 0 or is_at_another_lily => {
       tab.click(if is_at_another_lily { "Previous lily" } else { "Next lily" })
@@ -103,12 +103,12 @@ fn Model.step_at_random(edit self, links: [(Text, Table)], edit rng: Rng) -> Ste
       @save(at, earlier)
       :undid
     }
-    4..=6 if offered is not none => {
+    4..=6 if question is not none => {
       tab.click("Keep mine")
-      @visits[at].offered = none
+      @visits[at].question = none
       :kept
     }
-    7..=10 if offered is some(table) => {
+    7..=10 if question is some(table) => {
       tab.click("Use the link’s")
       @make_move(at, table)
       :used
@@ -130,7 +130,7 @@ test "no link changes a table that you've written on until you choose that" {
     _ = tried.add(model.step_at_random(links, edit rng))
     for visit in model.visits {
       if not visit.is_at_another_lily { expect shown(visit.tab) == model.saved }
-      expect asks(visit.tab) == (visit.offered is not none)
+      expect asks(visit.tab) == (visit.question is not none)
       expect visit.tab.is_disabled("Undo") == visit.past.is_empty()
     }
   }

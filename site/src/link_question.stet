@@ -1,8 +1,9 @@
 // Asks whether a link's table should replace the player's own, who can play on without answering.
 import ./game
+import ./links
 
 pub view LinkQuestion() {
-  linked = game.offered else return
+  linked = links.question else return
   yours = game.filled_count.with_noun("pair", "pairs")
   theirs = game.filled_on(linked).with_noun("pair", "pairs")
 
@@ -13,8 +14,8 @@ pub view LinkQuestion() {
       " Yours has {yours} filled, and the link’s has {theirs}. Using the link’s would replace yours."
     </p>
     <div class="row">
-      <button class="primary" on.click={game.decline_offer()}>"Keep mine"</button>
-      <button on.click={game.accept_offer()}>"Use the link’s"</button>
+      <button class="primary" on.click={links.drop_question()}>"Keep mine"</button>
+      <button on.click={links.use_linked_table()}>"Use the link’s"</button>
     </div>
   </div>
 }
