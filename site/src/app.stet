@@ -11,14 +11,16 @@ import ./link_question { LinkQuestion }
 import ./picker { Picker }
 import ./pinholes { PinholeList }
 import ./pond { Pond }
+import ./saving
 import ./side_view { SideView }
 import ./unsaved { Unsaved }
 import ./worksheet { Worksheet, show_hint }
 
 with Copier = BrowserCopier {}
 
-// No handler can make a lily bloom unless it has floated it, and nothing snagged.
+// No handler can make a lily bloom, or count one, unless it has floated it and nothing snagged.
 claim before game.bloom() { floating.float returned Opening { snag: none, .. } }
+claim before saving.save_bloom() { floating.float returned Opening { snag: none, .. } }
 
 view Page() {
   var shows_help = false

@@ -1,15 +1,13 @@
 // The lily that's being played, and what the player has done to it.
-import storage
 import extra/undo
 
-import ./address
 import ./floating { float }
 import ./hints { Hint, Lead, next_hint }
-import ./journal { Entry, Journal, LilyId }
 import ./lily { Pair, Petal, Spot, petal_count }
 import ./links
 import ./pencil { NoStack }
 import ./refusal { Reason, Refusal }
+import ./saving
 import ./setter { puzzle_for }
 import ./sheet { Circle, Sheet }
 import ./strikes { Strike, strikes_to_put }
@@ -28,31 +26,19 @@ pub type Notice =
   | snagged(Pair)
   | bloomed
 
-live saved = storage.slot("journal", Journal {}, shows_notice: false, on.outside_change: catch_up())
-pub live has_save_failed = @saved.has_failed
-
-// Whether the latest move was left out, because another tab had changed the table first.
-pub var is_move_dropped = false
-
-pub var id = if address.on_arrival is :lily(linked, _) { linked } else { @saved.value.latest() }
-
-// The saved marks and strikes that Undo, the note, the float and a link's question are about.
-var seen_work = @saved.value.entry(@id).work()
 pub var history = undo.History<Work>.new()
 pub var notice: Notice? = none
 pub var opened_waves: List<List<Petal>> = []
 
-pub live journal = @saved.value
-
 // The puzzle has the answer in it, so the views get only the parts that a player may see.
-live puzzle = puzzle_for(@id.level, @id.number)
+live puzzle = puzzle_for(saving.id.level, saving.id.number)
 pub live lily = @puzzle.lily
 pub live pinholes = @puzzle.pinholes
 
 // A mark or a strike that was saved with no place on the page couldn't be taken back.
 pub live sheet = Sheet.of(@lily, Work {
-  marks: @journal.entry(@id).marks.filter(it => @lily.overlaps(it.upper, it.lower)),
-  strikes: @journal.entry(@id).strikes.filter(it => it.is_in_a_side_view(@lily, @pinholes)),
+  marks: saving.entry.marks.filter(it => @lily.overlaps(it.upper, it.lower)),
+  strikes: saving.entry.strikes.filter(it => it.is_in_a_side_view(@lily, @pinholes)),
 })
 
 pub live pair_count = @lily.pairs().size
@@ -88,25 +74,7 @@ pub fn strike_count(pinhole: Size) -> Int {
   @sheet.work.strikes.count(strike => strike.spot == @pinholes[pinhole].spot)
 }
 
-pub fn open(chosen: LilyId) {
-  // The lily that's being left isn't in the journal yet if a link opened it.
-  left = replace(edit @id, chosen)
-  @saved.change(it => {
-    it.record(it.entry(left))
-    it.record(it.entry(chosen))
-  })
-
-  @is_move_dropped = false
-  start_afresh()
-}
-
-// Another tab has saved something, which matters only if it has changed this lily's work.
-fn catch_up() {
-  if @journal.entry(@id).work() != @seen_work { start_afresh() }
-}
-
-fn start_afresh() {
-  @seen_work = @journal.entry(@id).work()
+pub fn start_afresh() {
   @history.clear()
   links.drop_question()
   fold_up()
@@ -173,10 +141,7 @@ pub fn write_with_undo(work: Work) {
 }
 
 pub fn write_without_undo(work: Work) {
-  (current, seen) = (@id, @seen_work)
-  @saved.change(it => it.replace_work(current, seen, work))
-  @seen_work = @journal.entry(@id).work()
-  @is_move_dropped = @seen_work != work
+  saving.save_work(work)
   links.drop_question()
   fold_up()
 }
@@ -199,8 +164,7 @@ pub action launch() {
 fn bloom() {
   // This comes first, since saving folds the lily up if another tab has changed its table.
   @notice = :bloomed
-  current = @id
-  @saved.change(it => it.record(Entry { ..it.entry(current), has_bloomed: true }))
+  saving.save_bloom()
 }
 
 pub fn fold_up() {

@@ -4,6 +4,7 @@ import widgets/toasts
 
 import ./address { plain_query, query_with_table }
 import ./game
+import ./saving
 import ./sheet { Sheet }
 import ./table_code { code_for, sheet_from }
 
@@ -13,9 +14,9 @@ pub var question: Sheet? = none
 // The address always names the lily, so that it can be sent to a friend. It doesn't keep a link's
 // table, or reloading would undo the moves made since.
 task keep_address {
-  restart on game.id
+  restart on saving.id
 
-  router.replace(plain_query(game.id))
+  router.replace(plain_query(saving.id))
 }
 
 task open_link {
@@ -27,7 +28,7 @@ task open_link {
 }
 
 fn open_table(code: Str) {
-  linked = sheet_from(code, game.id, game.lily, game.pinholes)
+  linked = sheet_from(code, saving.id, game.lily, game.pinholes)
     else return warn("The table in that link couldn’t be read.")
 
   if game.is_blank {
@@ -47,7 +48,7 @@ pub fn drop_question() { @question = none }
 
 // The part of a link that names this lily, and the table as it stands.
 pub fn own_query() -> Text {
-  if game.is_blank { "{plain_query(game.id)}" } else { query_with_table(game.id, own_code()) }
+  if game.is_blank { "{plain_query(saving.id)}" } else { query_with_table(saving.id, own_code()) }
 }
 
-fn own_code() -> Text { code_for(game.id, game.pinholes, game.sheet) }
+fn own_code() -> Text { code_for(saving.id, game.pinholes, game.sheet) }

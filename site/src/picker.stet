@@ -2,19 +2,19 @@
 import icons { Icon }
 
 import ./attention
-import ./game
 import ./journal { LilyId }
+import ./saving
 import ./setter { Level, Number, last_number }
 
 pub view Picker() {
   <div class="segmented" role="group" aria-label="Level">
     for level in Level.all {
-      count = game.journal.bloom_count(level)
+      count = saving.journal.bloom_count(level)
       <button
         aria-label={level.title}
         aria-description="{count} in bloom"
-        aria-pressed={level == game.id.level}
-        on.click={if level != game.id.level { go_to(game.journal.latest_at(level)) }}
+        aria-pressed={level == saving.id.level}
+        on.click={if level != saving.id.level { go_to(saving.journal.latest_at(level)) }}
       >
         {level.title}
         if count > 0 {
@@ -28,13 +28,13 @@ pub view Picker() {
       class="ghost icon"
       aria-label="Previous lily"
       data-tip="Previous lily"
-      disabled={game.id.number == 1}
+      disabled={saving.id.number == 1}
       on.click={skip_by(-1)}
     >
       <Icon name={icons.chevron_left}/>
     </button>
-    <span class="lily-name">"Lily {game.id.number}"</span>
-    if game.journal.entry(game.id).has_bloomed {
+    <span class="lily-name">"Lily {saving.id.number}"</span>
+    if saving.entry.has_bloomed {
       <span class="blooms" role="img" aria-label="You’ve opened this one">
         <Icon name={icons.flower}/>
       </span>
@@ -43,7 +43,7 @@ pub view Picker() {
       class="ghost icon"
       aria-label="Next lily"
       data-tip="Next lily"
-      disabled={game.id.number == last_number}
+      disabled={saving.id.number == last_number}
       on.click={skip_by(1)}
     >
       <Icon name={icons.chevron_right}/>
@@ -53,10 +53,10 @@ pub view Picker() {
 
 // After the last lily comes the first.
 pub fn skip_by(distance: Int) {
-  go_to(LilyId { level: game.id.level, number: Number.of(game.id.number + distance) else 1 })
+  go_to(LilyId { level: saving.id.level, number: Number.of(saving.id.number + distance) else 1 })
 }
 
 fn go_to(id: LilyId) {
-  game.open(id)
+  saving.open(id)
   attention.choose(0)
 }

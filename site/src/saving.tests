@@ -41,8 +41,8 @@ test "the saved text keeps its form, for a table from a link whose parts are in 
 test "a table that was saved before there were strikes opens as it was" {
   tab = open_tab("/")
   marks = `[{"upper":7,"lower":8},{"upper":8,"lower":9}]`
-  entry = `{"id":{"level":"gentle","number":1},"has_bloomed":true,"marks":` + marks + "}"
-  tab.store(:local, "journal", `{"entries":[` + entry + "]}")
+  saved_lily = `{"id":{"level":"gentle","number":1},"has_bloomed":true,"marks":` + marks + "}"
+  tab.store(:local, "journal", `{"entries":[` + saved_lily + "]}")
   tab.reload()
   expect progress(tab) == "3 of 20" and tab.count(css(".penciled")) == 2
   expect tab.attribute("Gentle", "aria-description") == "1 in bloom"
@@ -70,8 +70,8 @@ test "saved marks that make a circle, or join petals that don't overlap, are dro
 // Saves one strike for the first lily, as another tab would.
 fn store_strike(tab: BrowserTab, row: Int, column: Int, layer: Int, petal: Int) {
   strike = "\{\"spot\":\{\"row\":{row},\"column\":{column}},\"layer\":{layer},\"petal\":{petal}}"
-  entry = `{"id":{"level":"gentle","number":1},"strikes":[` + strike + "]}"
-  tab.store(:local, "journal", `{"entries":[` + entry + "]}")
+  saved_lily = `{"id":{"level":"gentle","number":1},"strikes":[` + strike + "]}"
+  tab.store(:local, "journal", `{"entries":[` + saved_lily + "]}")
 }
 
 test "a saved strike is penciled from, and can be cleared and brought back" {

@@ -1,10 +1,10 @@
 // Says that the latest move isn't saved, for as long as that's so.
-import ./game
+import ./saving
 
 pub view Unsaved() {
-  if game.has_save_failed {
+  if saving.has_failed {
     <p class="unsaved" role="alert">"Your changes couldn't be saved on this device."</p>
-  } else if game.is_move_dropped {
+  } else if saving.is_move_dropped {
     <p class="unsaved" role="alert">"Move not saved: another tab had changed this table."</p>
   }
 }
