@@ -4,7 +4,11 @@ stet 56 sha384:658c0ceddce032c2ec93ad0d6c2df790ca35b82e3f3ce2910de0543e517042ed5
 limits site
   may connect to self
 
-  // A puzzle has its answer in it, so a view mustn't make one of its own.
+  // A puzzle has its answer in it, so a view mustn't make one of its own, or read the game's.
   only site/src/game may use site/src/setter.puzzle_for
+  only site/src/hinting, site/src/water may use site/src/game.puzzle
+
+  // Writing a table any other way would leave Undo, the note and the float out of step with it.
+  only site/src/moves may use site/src/saving.save_work
 
 ui site/

@@ -5,21 +5,23 @@ import widgets/tooltips
 import ./attention
 import ./copy_link { BrowserCopier, Copier }
 import ./floating { Opening }
-import ./game
 import ./help { Help, Shortcut, commands }
+import ./hinting
 import ./link_question { LinkQuestion }
+import ./moves
 import ./picker { Picker }
 import ./pinholes { PinholeList }
 import ./pond { Pond }
 import ./saving
 import ./side_view { SideView }
 import ./unsaved { Unsaved }
-import ./worksheet { Worksheet, show_hint }
+import ./water
+import ./worksheet { Worksheet }
 
 with Copier = BrowserCopier {}
 
 // No handler can make a lily bloom, or count one, unless it has floated it and nothing snagged.
-claim before game.bloom() { floating.float returned Opening { snag: none, .. } }
+claim before water.bloom() { floating.float returned Opening { snag: none, .. } }
 claim before saving.save_bloom() { floating.float returned Opening { snag: none, .. } }
 
 view Page() {
@@ -33,9 +35,9 @@ view Page() {
       :next_petal => attention.step_petal(1)
       :previous_petal => attention.step_petal(-1)
       :switch_tool => side_view.switch_tool()
-      :hint => show_hint()
-      :undo => game.step_back()
-      :redo => game.step_forward()
+      :hint => hinting.ask()
+      :undo => moves.step_back()
+      :redo => moves.step_forward()
       :help => @shows_help = true
     }
   }

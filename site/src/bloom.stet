@@ -1,10 +1,11 @@
 // The parts of the lily that show only as it opens.
 import ./game
 import ./lily { Petal, letter, petals }
+import ./water
 
 // Wet paper relaxes, so the open petals fan out evenly. Those that open later land on top.
 pub view OpenPetals() {
-  for at, wave in game.opened_waves key at {
+  for at, wave in water.opened_waves key at {
     for petal in wave { <OpenPetal petal={petal}/> }
   }
 }

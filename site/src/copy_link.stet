@@ -1,4 +1,4 @@
-// Sending a table. This leaves the game's note alone, since that's what keeps a lily afloat.
+// Sending a table. Copying isn't a move, so it's told of in a toast, and leaves the note alone.
 import browser
 import icons { Icon }
 import router

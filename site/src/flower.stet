@@ -3,14 +3,15 @@ import ./attention
 import ./bloom { Heart, OpenPetals }
 import ./game
 import ./lily { Line, Petal, letter, offset, petals, side, spots }
+import ./water
 
 pub view Flower() {
   // The petals are drawn in the player's order. The true one would give the answer away. Only a
   // pair that has snagged is shown as it really lies, in front of the rest.
-  live others = game.sheet.order.bottom_up().filter(petal => not game.snagged.has(petal))
-  live bottom_up = @others + game.snagged.reversed()
+  live others = game.sheet.order.bottom_up().filter(petal => not water.snagged.has(petal))
+  live bottom_up = @others + water.snagged.reversed()
 
-  <g class="flower" class.afloat={game.is_afloat} class.blooming={game.is_in_bloom}>
+  <g class="flower" class.afloat={water.is_afloat} class.blooming={water.is_in_bloom}>
     <OpenPetals/>
     <rect class="base" x="-200" y="-200" width="400" height="400"/>
     for petal in @bottom_up {
@@ -18,15 +19,15 @@ pub view Flower() {
         <path
           class="folded paper-{game.lily.colors[petal].name}"
           class.lit={attention.lit.has(petal)}
-          class.risen={game.opened_waves.any(wave => wave.has(petal))}
-          class.snagged={game.snagged.has(petal)}
+          class.risen={water.opened_waves.any(wave => wave.has(petal))}
+          class.snagged={water.snagged.has(petal)}
           data-petal={letter(petal)}
           d={outline(petal)}
         />
       </Hinge>
     }
-    if game.is_in_bloom { <Heart/> }
-    for petal in game.snagged { <Label petal={petal}/> }
+    if water.is_in_bloom { <Heart/> }
+    for petal in water.snagged { <Label petal={petal}/> }
     <Markings/>
   </g>
 }

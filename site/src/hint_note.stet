@@ -1,5 +1,6 @@
 // All that a hint says.
 import ./game
+import ./hinting
 import ./hints { Hint, Lead }
 import ./lily { letter }
 import ./wording { chained, layer_name, listed }
@@ -22,7 +23,7 @@ pub view HintNote(hint: Hint) {
       given = if game.strike_count(lead.pinhole) > 0 { "its strikes and " } else { "" }
       <p>
         "Pinhole {lead.pinhole + 1} settles {listed([lead.pair.upper, lead.pair.lower].sorted())}, given {given}what’s in your table. "
-        <button class="link" on.click={game.follow(lead)}>"Show me how"</button>
+        <button class="link" on.click={hinting.follow(lead)}>"Show me how"</button>
       </p>
     }
   }

@@ -4,6 +4,7 @@ import widgets/toasts
 
 import ./address { plain_query, query_with_table }
 import ./game
+import ./moves
 import ./saving
 import ./sheet { Sheet }
 import ./table_code { code_for, sheet_from }
@@ -32,7 +33,7 @@ fn open_table(code: Str) {
     else return warn("The table in that link couldn’t be read.")
 
   if game.is_blank {
-    game.write_without_undo(linked.work)
+    moves.write_without_undo(linked.work)
   } else if code != own_code() {
     @question = linked
   }
@@ -41,7 +42,7 @@ fn open_table(code: Str) {
 fn warn(words: Str) { toasts.show(words, kind: :warning, duration: 0s) }
 
 pub fn use_linked_table() {
-  if @question is some(linked) { game.write_with_undo(linked.work) }
+  if @question is some(linked) { moves.write_with_undo(linked.work) }
 }
 
 pub fn drop_question() { @question = none }

@@ -6,6 +6,8 @@ import ./attention
 import ./chip { Chip }
 import ./game
 import ./lily { Pair, letter, petal_count, petals }
+import ./moves
+import ./water
 
 table Relation | symbol: Str {
   blank        | ""
@@ -54,12 +56,12 @@ view Square(pair: Pair, is_cursor: Bool, on.visit) {
     class="plain square {@relation.name}"
     class.penciled={@is_penciled}
     class.pierced={attention.stack.has(pair.upper) and attention.stack.has(pair.lower)}
-    class.snagged={game.snagged.has(pair.upper) and game.snagged.has(pair.lower)}
+    class.snagged={water.snagged.has(pair.upper) and water.snagged.has(pair.lower)}
     tabindex={if is_cursor { 0 } else { -1 }}
     aria-label="{letter(pair.upper)} over {letter(pair.lower)}"
     aria-pressed={@relation == :over}
     aria-description={if @is_penciled { "{@relation.name}, in pencil" } else { "{@relation.name}" }}
-    on.click={game.toggle(pair)}
+    on.click={moves.toggle_mark(pair)}
     on.pointerenter={attention.point_at([pair.upper, pair.lower])}
     on.pointerleave={attention.point_at([])}
     on.focus={

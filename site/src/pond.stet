@@ -1,5 +1,5 @@
 import ./flower { Flower }
-import ./game
+import ./water
 
 pub view Pond() {
   <svg
@@ -9,7 +9,7 @@ pub view Pond() {
     role="img"
     aria-label="The paper lily on a pond"
   >
-    if game.is_afloat {
+    if water.is_afloat {
       for ring in 0..3 {
         <circle class="ripple" r="400" style.animation-delay="{ring * 2}s"/>
       }

@@ -2,8 +2,8 @@
 import storage
 
 import ./address
-import ./game
 import ./journal { Entry, Journal, LilyId }
+import ./moves
 import ./work { Work }
 
 live slot = storage.slot("journal", Journal {}, shows_notice: false, on.outside_change: catch_up())
@@ -38,7 +38,7 @@ fn catch_up() {
 
 fn take_up_saved_work() {
   @seen_work = @entry.work()
-  game.start_afresh()
+  moves.start_afresh()
 }
 
 pub fn save_work(work: Work) {

@@ -5,6 +5,8 @@ import ./attention
 import ./chip { Chip }
 import ./game
 import ./lily { Petal, letter }
+import ./moves
+import ./notice
 import ./pinholes { Facts }
 import ./strikes { Strike }
 import ./wording { layer_name }
@@ -55,8 +57,7 @@ pub view SideView() {
     <ToolChoice/>
     <Layers/>
     // The note says this too, and announces it, but may be out of sight from here.
-    if game.notice is some(:refused(refused))
-        and refused.attempt == :strike(attention.pinhole.spot) {
+    if notice.refused is some(refused) and refused.attempt == :strike(attention.pinhole.spot) {
       <small class="caption refusal">{refused.words()}</small>
     } else {
       <small class="muted caption">
@@ -126,9 +127,9 @@ view Candidate(place: Strike) {
     on.focus={@visited = (place.layer, place.petal)}
     on.click={
       if @tool == :put and not @is_struck {
-        game.put(place.spot, place.layer, place.petal)
+        moves.put(place.spot, place.layer, place.petal)
       } else {
-        game.toggle_strike(place)
+        moves.toggle_strike(place)
       }
     }
   >
