@@ -162,7 +162,7 @@ doesn't start one until it is.
 
 ## What's only tested
 
-Every other rule is only tested, and so are these.
+Nothing else is proved. Tests cover the other rules, and these points too.
 
 - **Each number gives a lily, which stays the same,** since links and saved tables rely on that. The
   tests pin forty of each level, and slow/every_lily.sh checks and pins all 29,997. Which squares a
